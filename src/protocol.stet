@@ -1,0 +1,45 @@
+// What the nodes agree on, and what they say to each other.
+//
+// The log is a row of slots. Each slot is decided by a run of Paxos of its own, among the members
+// that the slot before it names.
+
+// One of the two main servers.
+pub table Side | label: Str {
+  a            | "A"
+  b            | "B"
+}
+
+pub fn Side.other(self) -> Side {
+  if self is :a { :b } else { :a }
+}
+
+// With both servers in, a quorum is any two of them and the device. A server that's alone is a
+// quorum by itself.
+pub type Membership = both(leader: Side) | alone(Side)
+
+pub const max_batch_entries = 4
+
+pub type Entries = List<Text> where it.size <= max_batch_entries
+
+// A run of maintenance entries, and how many entries come before it in the log.
+pub data Batch { after: Size, entries: Entries = [] }
+
+// What a slot holds: its entries, if any, and the membership that decides the next slot.
+pub data Decree { batch: Batch, membership: Membership }
+
+// Ballots start again in each slot. Ballot 0 is the leader's, and needs no promise, since no ballot
+// comes before it. After that, A has the odd ballots and B the even ones.
+pub type Ballot = Size
+
+// A server votes for its own proposal, and saves it, before it sends it. So one more vote makes a
+// quorum, and whoever casts that vote knows that the slot is decided.
+pub data Proposal { ballot: Ballot, decree: Decree }
+
+// What one voter says to another.
+pub type Note =
+  | status  // nothing but the count in the message's header
+  | prepare(slot: Size, ballot: Ballot)
+  | promise(slot: Size, ballot: Ballot, earlier: Proposal?)
+  | accept(slot: Size, proposal: Proposal)
+  | outbid(slot: Size, promised: Ballot)
+  | outcome(slot: Size, decrees: List<Decree>)  // the decrees from this slot on
