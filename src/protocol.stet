@@ -17,6 +17,12 @@ pub fn Side.other(self) -> Side {
 // quorum by itself.
 pub type Membership = both(leader: Side) | alone(Side)
 
+pub fn Membership.leader(self) -> Side {
+  match self {
+    :both(side) | :alone(side) => side
+  }
+}
+
 pub const max_batch_entries = 4
 
 pub type Entries = List<Text> where it.size <= max_batch_entries
@@ -26,6 +32,16 @@ pub data Batch { after: Size, entries: Entries = [] }
 
 // What a slot holds: its entries, if any, and the membership that decides the next slot.
 pub data Decree { batch: Batch, membership: Membership }
+
+// Returns the membership that decides a slot, given the slots before it.
+pub fn membership_at(log: [Decree], slot: Size) -> Membership {
+  if slot == 0 { :both(:a) } else { log[slot - 1].membership }
+}
+
+// Returns how many entries there are in the slots before this one.
+pub fn entries_before(log: [Decree], slot: Size) -> Size {
+  if slot == 0 { 0 } else { log[slot - 1].batch.after + log[slot - 1].batch.entries.size }
+}
 
 // Ballots start again in each slot. Ballot 0 is the leader's, and needs no promise, since no ballot
 // comes before it. After that, A has the odd ballots and B the even ones.
@@ -43,3 +59,10 @@ pub type Note =
   | accept(slot: Size, proposal: Proposal)
   | outbid(slot: Size, promised: Ballot)
   | outcome(slot: Size, decrees: List<Decree>)  // the decrees from this slot on
+
+pub type Message =
+  // `saved` is the size of the sender's log.
+  | to_peer(to: Side, saved: Size, note: Note)
+  // The desk offers entries, and is told how many the server's log has.
+  | submit(to: Side, batch: Batch)
+  | receipt(from: Side, entry_count: Size)

@@ -1,0 +1,67 @@
+// All the nodes, and the messages between them. The caller decides what happens next, so a message
+// can arrive late, out of order, many times or never, and each clock can run at any speed.
+import ./desk { Desk }
+import ./protocol { Decree, Message, Side }
+import ./server { Duty, Server }
+
+pub type Cluster {
+  pub readonly a: Server,
+  pub readonly b: Server,
+  pub readonly desk: Desk,
+  // The messages in flight, by the order in which they were sent.
+  pub readonly wire: Map<Size, Message> = Map(),
+  pub readonly sent_count: Size = 0,
+  // Every decree that a quorum has voted for. This is an onlooker's record, which no node reads.
+  pub readonly committed: List<Decree> = [],
+}
+
+pub fn Cluster.new() -> Cluster {
+  Cluster { a: Server.new(:a), b: Server.new(:b), desk: Desk.new() }
+}
+
+pub fn Cluster.server(self, side: Side) -> read Server {
+  if side is :a { @a } else { @b }
+}
+
+pub fn Cluster.write(edit self, entry: Str) { @desk.write(entry) }
+
+pub fn Cluster.offer_entries(edit self, to: Side) {
+  if @desk.offer() is some(batch) { @send(:submit(to, batch)) }
+}
+
+pub fn Cluster.restart(edit self, side: Side) {
+  edit server = if side is :a { @a } else { @b }
+  server.restart()
+}
+
+pub fn Cluster.perform(edit self, side: Side, duty: Duty) {
+  edit server = if side is :a { @a } else { @b }
+  @send(server.perform(duty))
+}
+
+// Hands a message to its recipient. It stays on the wire until it's discarded.
+pub fn Cluster.deliver(edit self, id: Size) {
+  require @wire.has(id)
+
+  match copy @wire[id] {
+    :to_peer(to, saved, note) => {
+      edit server = if to is :a { @a } else { @b }
+      reply = server.hear_peer(saved, note)
+      if server.disk.log.get(@committed.size) is some(decree) { @committed.push(decree) }
+      @send(reply)
+    }
+    :submit(to, batch) => {
+      edit server = if to is :a { @a } else { @b }
+      @send(server.hear_desk(batch))
+    }
+    :receipt(_, entry_count) => @desk.confirm(entry_count)
+  }
+}
+
+pub fn Cluster.discard(edit self, id: Size) { _ = @wire.swap_remove(id) }
+
+fn Cluster.send(edit self, take message: Message?) {
+  some(sent) = take message else return
+  @wire[@sent_count] = sent
+  @sent_count += 1
+}
