@@ -1,12 +1,14 @@
 // All the nodes, and the messages between them. The caller decides what happens next, so a message
 // can arrive late, out of order, many times or never, and each clock can run at any speed.
 import ./desk { Desk }
+import ./device { Device }
 import ./protocol { Decree, Message, Side }
 import ./server { Duty, Server }
 
 pub type Cluster {
   pub readonly a: Server,
   pub readonly b: Server,
+  pub readonly device: Device,
   pub readonly desk: Desk,
   // The messages in flight, by the order in which they were sent.
   pub readonly wire: Map<Size, Message> = Map(),
@@ -16,7 +18,7 @@ pub type Cluster {
 }
 
 pub fn Cluster.new() -> Cluster {
-  Cluster { a: Server.new(:a), b: Server.new(:b), desk: Desk.new() }
+  Cluster { a: Server.new(:a), b: Server.new(:b), device: Device.new(), desk: Desk.new() }
 }
 
 pub fn Cluster.server(self, side: Side) -> read Server {
@@ -36,7 +38,9 @@ pub fn Cluster.restart(edit self, side: Side) {
 
 pub fn Cluster.perform(edit self, side: Side, duty: Duty) {
   edit server = if side is :a { @a } else { @b }
-  @send(server.perform(duty))
+  message = server.perform(duty)
+  if server.disk.log.get(@committed.size) is some(decree) { @committed.push(decree) }
+  @send(message)
 }
 
 // Hands a message to its recipient. It stays on the wire until it's discarded.
@@ -49,6 +53,15 @@ pub fn Cluster.deliver(edit self, id: Size) {
       reply = server.hear_peer(saved, note)
       if server.disk.log.get(@committed.size) is some(decree) { @committed.push(decree) }
       @send(reply)
+    }
+    :to_device(from, released, note) => {
+      answer = @device.receive(released, note)
+      if @device.vote(@committed.size) is some(decree) { @committed.push(decree) }
+      @send(:from_device(from, @device.forgotten, answer))
+    }
+    :from_device(to, forgotten, note) => {
+      edit server = if to is :a { @a } else { @b }
+      @send(server.hear_device(forgotten, note))
     }
     :submit(to, batch) => {
       edit server = if to is :a { @a } else { @b }

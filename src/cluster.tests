@@ -1,4 +1,5 @@
 // These tests play out particular failures by hand, choosing which messages get through.
+import ./protocol { Membership }
 
 // Ticks the running servers, and delivers whatever passes, along with the replies.
 fn Cluster.run(edit self, ticks: Int, running: [Side], passes: fn(Message) -> Bool) {
@@ -11,12 +12,8 @@ fn Cluster.run(edit self, ticks: Int, running: [Side], passes: fn(Message) -> Bo
 
     var id = start
     while id < @sent_count {
-      is_heard = match @wire[id] {
-        :to_peer(to, _, _) | :submit(to, _) => running.has(to)
-        :receipt(_, _) => true
-      }
-
-      if is_heard and passes(@wire[id]) { @deliver(id) }
+      is_down = @wire[id].ends().1 is :server(to) and not running.has(to)
+      if not is_down and passes(@wire[id]) { @deliver(id) }
       @discard(id)
       id += 1
     }
@@ -57,4 +54,73 @@ test "an entry whose receipt is lost is logged once" {
   cluster.write("valve")
   cluster.run_both()
   expect entries(cluster.committed) == ["pump", "valve"]
+}
+
+fn Cluster.memberships(self) -> List<Membership> { @committed.map(decree => decree.membership) }
+
+fn is_between_servers(message: Message) -> Bool { message is :to_peer(_, _, _) }
+
+fn is_for_device(message: Message) -> Bool { message is :to_device(_, _, _) }
+
+test "the device hears nothing while both servers answer" {
+  var cluster = Cluster.new()
+  for number in 0..9 { cluster.write("{number}") }
+  cluster.run(100, Side.all, message => {
+    expect not is_for_device(message)
+    true
+  })
+
+  expect cluster.desk.confirmed == 9
+}
+
+test "either server votes the other out with the device, and carries on alone" {
+  survivor = each(Side.all)
+  var cluster = Cluster.new()
+  cluster.write("pump")
+  cluster.run_both()
+  cluster.run(50, [survivor], _ => true)
+  cluster.write("valve")
+  cluster.run(50, [survivor], message => not is_for_device(message))
+  expect cluster.entries_of(survivor) == ["pump", "valve"]
+  expect cluster.memberships() == [:both(:a), :alone(survivor), :alone(survivor)]
+}
+
+test "the device settles an unfinished entry before the membership shrinks" {
+  var cluster = Cluster.new()
+  cluster.write("pump")
+  cluster.run(50, [:a], _ => true)
+  expect cluster.entries_of(:a) == ["pump"]
+  expect cluster.memberships() == [:both(:a), :alone(:a)]
+}
+
+test "an entry that only the dead leader and the device voted for is kept" {
+  var cluster = Cluster.new()
+  cluster.write("pump")
+  cluster.run(50, [:a], message => message is not :from_device(_, _, _))
+  expect cluster.entries_of(:a).is_empty() and entries(cluster.committed) == ["pump"]
+
+  cluster.run(50, [:b], message => message is not :submit(_, _))
+  expect cluster.entries_of(:b) == ["pump"]
+  expect cluster.memberships() == [:both(:a), :alone(:b)]
+}
+
+test "with the link between the servers cut, only one of them carries on" {
+  var cluster = Cluster.new()
+  cluster.run(100, Side.all, message => not is_between_servers(message))
+  cluster.write("pump")
+  cluster.run(100, Side.all, message => not is_between_servers(message))
+  winner = cluster.committed[0].membership.leader()
+  expect cluster.memberships() == [:alone(winner), :alone(winner)]
+  expect cluster.entries_of(winner) == ["pump"] and cluster.entries_of(winner.other()).is_empty()
+}
+
+test "without the device nobody is voted out, and the servers resume when they meet" {
+  running = each(Side.all)
+  var cluster = Cluster.new()
+  cluster.write("pump")
+  cluster.run(100, [running], message => not is_for_device(message))
+  expect cluster.committed.is_empty()
+
+  cluster.run(100, Side.all, message => not is_for_device(message))
+  expect cluster.entries_of(:b) == ["pump"] and cluster.memberships() == [:both(:a)]
 }

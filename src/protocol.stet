@@ -23,6 +23,8 @@ pub fn Membership.leader(self) -> Side {
   }
 }
 
+pub fn Membership.has(self, side: Side) -> Bool { self != :alone(side.other()) }
+
 pub const max_batch_entries = 4
 
 pub type Entries = List<Text> where it.size <= max_batch_entries
@@ -47,6 +49,12 @@ pub fn entries_before(log: [Decree], slot: Size) -> Size {
 // comes before it. After that, A has the odd ballots and B the even ones.
 pub type Ballot = Size
 
+pub fn Side.owns(self, ballot: Ballot) -> Bool { ballot > 0 and (ballot % 2 == 1) == (self is :a) }
+
+pub fn Side.ballot_after(self, ballot: Ballot) -> Ballot {
+  if @owns(ballot + 1) { ballot + 1 } else { ballot + 2 }
+}
+
 // A server votes for its own proposal, and saves it, before it sends it. So one more vote makes a
 // quorum, and whoever casts that vote knows that the slot is decided.
 pub data Proposal { ballot: Ballot, decree: Decree }
@@ -63,6 +71,23 @@ pub type Note =
 pub type Message =
   // `saved` is the size of the sender's log.
   | to_peer(to: Side, saved: Size, note: Note)
+  // Every remaining server has saved the slots below `released`.
+  | to_device(from: Side, released: Size, note: Note)
+  // The device has forgotten the slots below `forgotten`.
+  | from_device(to: Side, forgotten: Size, note: Note)
   // The desk offers entries, and is told how many the server's log has.
   | submit(to: Side, batch: Batch)
   | receipt(from: Side, entry_count: Size)
+
+pub type Node = server(Side) | device | desk
+
+// Returns the sender and the recipient.
+pub fn Message.ends(self) -> (Node, Node) {
+  match self {
+    :to_peer(to, _, _) => (:server(to.other()), :server(to))
+    :to_device(from, _, _) => (:server(from), :device)
+    :from_device(to, _, _) => (:device, :server(to))
+    :submit(to, _) => (:desk, :server(to))
+    :receipt(from, _) => (:server(from), :desk)
+  }
+}

@@ -4,6 +4,9 @@
 // disk is saved before that message leaves.
 import ./protocol { Ballot, Batch, Decree, Membership, Message, Note, Proposal, Side }
 
+// A peer that has been silent for this long is unresponsive.
+pub const patience_ticks = 20
+
 // How long a server waits for an answer before it asks again.
 const retry_ticks = 8
 
@@ -21,8 +24,10 @@ pub data Disk {
 
 // What a crash wipes out.
 data Memory {
-  wait: Size = 0,  // ticks until the next try at the open slot
+  wait: Size = 0,     // ticks until the next try at the open slot
+  silence: Size = 0,  // ticks since the peer was heard, counted up to `patience_ticks`
   offer: Batch? = none,
+  device_forgotten: Size = 0,
 }
 
 pub type Server { pub readonly side: Side, pub readonly disk: Disk, memory: Memory }
@@ -38,10 +43,19 @@ pub fn Disk.membership(self) -> Membership { protocol.membership_at(@log, @log.s
 
 pub fn Disk.entry_count(self) -> Size { protocol.entries_before(@log, @log.size) }
 
+// The slots below this one have been saved by every remaining server.
+pub fn Server.released(self) -> Size {
+  if @disk.membership() == :alone(@side) { return @disk.log.size }
+  min(@disk.log.size, @disk.peer_saved)
+}
+
+pub fn Server.hears_peer(self) -> Bool { @memory.silence < patience_ticks }
+
 pub fn Server.perform(edit self, duty: Duty) -> Message? {
   match duty {
     :keep_time => {
       if @memory.wait > 0 { @memory.wait -= 1 }
+      if @hears_peer() { @memory.silence += 1 }
       none
     }
     :drive => @drive()
@@ -55,51 +69,139 @@ pub fn Server.hear_desk(edit self, batch: Batch) -> Message {
 }
 
 pub fn Server.hear_peer(edit self, saved: Size, note: Note) -> Message? {
+  @memory.silence = 0
   @disk.peer_saved = max(@disk.peer_saved, saved)
   match note {
+    :prepare(slot, ballot) => @to_peer(try @promise(slot, ballot))
     :accept(slot, proposal) => @to_peer(try @vote(slot, proposal))
-    :outcome(slot, decrees) => {
-      @learn(slot, decrees)
-      none
-    }
-    else => none
+    else => @hear_answer(note)
   }
+}
+
+pub fn Server.hear_device(edit self, forgotten: Size, note: Note) -> Message? {
+  @memory.device_forgotten = max(@memory.device_forgotten, forgotten)
+  @hear_answer(note)
+}
+
+fn Server.hear_answer(edit self, note: Note) -> Message? {
+  match note {
+    :promise(slot, ballot, earlier) => return @use_promise(slot, ballot, earlier)
+    :outbid(slot, ballot) => if slot == @disk.log.size and ballot > @disk.promised {
+      @give_way(ballot)
+    }
+    :outcome(slot, decrees) => @learn(slot, decrees)
+    :status | :prepare(_, _) | :accept(_, _) => {}
+  }
+
+  none
 }
 
 fn Server.to_peer(self, note: Note) -> Message { :to_peer(@side.other(), @disk.log.size, note) }
 
+// Asks for the promise or the vote that completes a quorum. The device is only a stand-in.
+fn Server.ask(edit self, note: Note) -> Message {
+  @memory.wait = retry_ticks
+  if @hears_peer() { @to_peer(note) } else { :to_device(@side, @released(), note) }
+}
+
 // The heartbeat, which also carries the next slots that the peer lacks.
 fn Server.news(self) -> Note {
   start = @disk.peer_saved
-  if start >= @disk.log.size { return :status }
+  if start >= @disk.log.size or not @hears_peer() { return :status }
   :outcome(start, @disk.log[start..min(start + catch_up_slots, @disk.log.size)])
 }
 
 // Works on the open slot, if there's anything to decide.
 fn Server.drive(edit self) -> Message? {
-  if @memory.wait > 0 { return none }
-  if @disk.proposal is none {
-    @disk.proposal = Proposal { ballot: 0, decree: try @next_entries() }
+  if @is_behind() or @memory.wait > 0 { return none }
+  match @disk.membership() {
+    :both(_) => @seek_quorum()
+    :alone(member) => {
+      if member == @side { @decide_alone() }
+      none
+    }
   }
-
-  @memory.wait = retry_ticks
-  @to_peer(:accept(@disk.log.size, try @disk.proposal))
 }
 
-// Returns a decree for the offered entries that aren't in the log yet, if this server may propose
-// it.
-fn Server.next_entries(self) -> Decree? {
-  membership = @disk.membership()
-  if membership.leader() != @side { return none }
+// Says whether the open slot is known to have been decided without this server.
+fn Server.is_behind(self) -> Bool {
+  max(@disk.peer_saved, @memory.device_forgotten) > @disk.log.size
+}
 
-  // No member may fall more than a slot behind.
-  if @disk.peer_saved < @disk.log.size { return none }
+fn Server.decide_alone(edit self) {
+  if @next_batch() is some(batch) { @commit([Decree { batch, membership: :alone(@side) }]) }
+}
 
+fn Server.seek_quorum(edit self) -> Message? {
+  slot = @disk.log.size
+  if @disk.proposal is some(proposal) {
+    if proposal.ballot == @disk.promised { return @ask(:accept(slot, proposal)) }
+  } else {
+    decree = try @wanted()
+
+    // A removal waits for the device's promise, so that none is left pending if the device is down.
+    if @disk.promised == 0 and @disk.membership() == :both(@side) and @hears_peer() {
+      return @propose(decree)
+    }
+  }
+
+  if not @side.owns(@disk.promised) { @disk.promised = @side.ballot_after(@disk.promised) }
+  @ask(:prepare(slot, @disk.promised))
+}
+
+// Returns what this server would put in an empty slot, while both servers are members.
+fn Server.wanted(self) -> Decree? {
+  if not @hears_peer() {
+    return Decree { batch: Batch { after: @disk.entry_count() }, membership: :alone(@side) }
+  }
+
+  // No member may fall more than a slot behind, which is why two slots are enough for the device.
+  if @disk.membership() != :both(@side) or @disk.peer_saved < @disk.log.size { return none }
+  Decree { batch: try @next_batch(), membership: :both(@side) }
+}
+
+// Returns the offered entries that come next in the log.
+fn Server.next_batch(self) -> Batch? {
   offer = try @memory.offer
   after = @disk.entry_count()
   logged = after - offer.after
   if not (0 <= logged < offer.entries.size) { return none }
-  Decree { batch: Batch { after, entries: offer.entries[logged..] }, membership }
+  Batch { after, entries: offer.entries[logged..] }
+}
+
+// With its own promise and one other, a server may propose. If either voter has voted before, that
+// may have been decided, so the latest such decree has to be proposed again.
+fn Server.use_promise(edit self, slot: Size, ballot: Ballot, earlier: Proposal?) -> Message? {
+  if slot != @disk.log.size or ballot != @disk.promised or not @side.owns(ballot) { return none }
+  if @disk.membership() is :alone(_) { return none }
+  match later(@disk.proposal, earlier) {
+    some(latest) => if latest.ballot < ballot { @propose(latest.decree) } else { none }
+    none => @propose(try @wanted())
+  }
+}
+
+fn later(first: Proposal?, second: Proposal?) -> Proposal? {
+  (some(one), some(other)) = (first, second) else return first else second
+  if one.ballot >= other.ballot { one } else { other }
+}
+
+fn Server.propose(edit self, decree: Decree) -> Message {
+  proposal = Proposal { ballot: @disk.promised, decree }
+  @disk.proposal = proposal
+  @ask(:accept(@disk.log.size, proposal))
+}
+
+fn Server.promise(edit self, slot: Size, ballot: Ballot) -> Note? {
+  if slot != @disk.log.size { return none }
+  if ballot < @disk.promised { return :outbid(slot, @disk.promised) }
+  if ballot > @disk.promised { @give_way(ballot) }
+  :promise(slot, ballot, @disk.proposal)
+}
+
+// Leaves time for the peer's ballot to finish. The follower waits longer, so that a duel ends.
+fn Server.give_way(edit self, ballot: Ballot) {
+  @disk.promised = ballot
+  @memory.wait = if @disk.membership().leader() == @side { retry_ticks } else { 4 * retry_ticks }
 }
 
 // The peer has voted for its proposal already, so this vote commits it.
