@@ -124,3 +124,62 @@ test "without the device nobody is voted out, and the servers resume when they m
   cluster.run(100, Side.all, message => not is_for_device(message))
   expect cluster.entries_of(:b) == ["pump"] and cluster.memberships() == [:both(:a)]
 }
+
+test "once the survivor has saved the outcome, the device forgets it and is left alone" {
+  var cluster = Cluster.new()
+  cluster.write("pump")
+  cluster.run(50, [:a], _ => true)
+  expect cluster.device.forgotten == 2
+  expect cluster.device.cells == Device.new().cells
+
+  cluster.write("valve")
+  cluster.run(50, [:a], message => {
+    expect not is_for_device(message)
+    true
+  })
+
+  expect cluster.entries_of(:a) == ["pump", "valve"]
+}
+
+fn is_about_slot_1(message: Message) -> Bool {
+  message is :to_device(_, _, :prepare(1, _) | :accept(1, _))
+}
+
+test "the device keeps a vote while a silent server that lacks it is still a member" {
+  var cluster = Cluster.new()
+  cluster.write("pump")
+  cluster.run(100, [:a], message => not is_about_slot_1(message))
+  expect cluster.entries_of(:a) == ["pump"] and cluster.device.vote(0) is not none
+
+  cluster.run_both()
+  expect cluster.entries_of(:b) == ["pump"] and cluster.device.vote(0) is none
+  expect cluster.memberships() == [:both(:a)]
+}
+
+test "the device is released even if the survivor crashes first" {
+  var cluster = Cluster.new()
+  cluster.run(50, [:b], message => message is not :to_device(_, _, :status))
+  expect cluster.device.vote(0) is not none
+
+  cluster.restart(:b)
+  cluster.run(5, [:b], _ => true)
+  expect cluster.device.vote(0) is none
+}
+
+test "a removed server can't take over, whether or not the device has forgotten its removal" {
+  (survivor, is_released) = (each(Side.all), each(true, false))
+  var cluster = Cluster.new()
+  cluster.write("pump")
+  cluster.run(50, [survivor], message => is_released or message is not :to_device(_, _, :status))
+  committed = copy cluster.committed
+  expect entries(committed) == ["pump"]
+
+  cluster.write("valve")
+  cluster.run(200, [survivor.other()], _ => true)
+  expect cluster.committed == committed
+
+  // From a device that still holds its votes, it learns the log as far as its own removal.
+  removal = cluster.memberships().find(:alone(survivor)) else panic("nobody was removed")
+  learned = if is_released { 0 } else { removal + 1 }
+  expect cluster.server(survivor.other()).disk.log == committed[..learned]
+}

@@ -20,6 +20,7 @@ pub data Disk {
   promised: Ballot = 0,
   proposal: Proposal? = none,  // this server's latest
   peer_saved: Size = 0,        // the peer's log is at least this long
+  device_asked: Size = 0,      // this server has asked the device only about slots below this one
 }
 
 // What a crash wipes out.
@@ -33,7 +34,7 @@ data Memory {
 pub type Server { pub readonly side: Side, pub readonly disk: Disk, memory: Memory }
 
 // What a server does on each tick of its clock.
-pub type Duty = keep_time | drive | update_peer
+pub type Duty = keep_time | drive | update_peer | release_device
 
 pub fn Server.new(side: Side) -> Server { Server { side, disk: Disk {}, memory: Memory {} } }
 
@@ -60,6 +61,7 @@ pub fn Server.perform(edit self, duty: Duty) -> Message? {
     }
     :drive => @drive()
     :update_peer => @to_peer(@news())
+    :release_device => @release_device()
   }
 }
 
@@ -101,7 +103,15 @@ fn Server.to_peer(self, note: Note) -> Message { :to_peer(@side.other(), @disk.l
 // Asks for the promise or the vote that completes a quorum. The device is only a stand-in.
 fn Server.ask(edit self, note: Note) -> Message {
   @memory.wait = retry_ticks
-  if @hears_peer() { @to_peer(note) } else { :to_device(@side, @released(), note) }
+  if @hears_peer() { return @to_peer(note) }
+  @disk.device_asked = @disk.log.size + 1
+  :to_device(@side, @released(), note)
+}
+
+// Whoever has woken the device keeps telling it what it may forget, until it has.
+fn Server.release_device(self) -> Message? {
+  if min(@released(), @disk.device_asked) <= @memory.device_forgotten { return none }
+  :to_device(@side, @released(), :status)
 }
 
 // The heartbeat, which also carries the next slots that the peer lacks.
