@@ -183,3 +183,37 @@ test "a removed server can't take over, whether or not the device has forgotten 
   learned = if is_released { 0 } else { removal + 1 }
   expect cluster.server(survivor.other()).disk.log == committed[..learned]
 }
+
+test "a server that returns catches up, rejoins, and can then take over" {
+  survivor = each(Side.all)
+  var cluster = Cluster.new()
+  for number in 0..300 { cluster.write("{number}") }
+  cluster.run(200, [survivor], _ => true)
+  expect cluster.desk.confirmed == 300
+
+  cluster.restart(survivor.other())
+  cluster.run_both()
+  expect cluster.memberships().last() == :both(survivor)
+  expect cluster.a.disk.log == cluster.b.disk.log
+
+  cluster.write("last")
+  cluster.run(50, [survivor.other()], _ => true)
+  expect cluster.entries_of(survivor.other()) == cluster.desk.entries
+}
+
+test "a server that's heard but lacks part of the log stays out, and doesn't hold the log up" {
+  var cluster = Cluster.new()
+  cluster.run(50, [:a], _ => true)
+  for number in 0..20 { cluster.write("{number}") }
+  cluster.run(200, Side.all, message => message is not :to_peer(:b, _, _))
+  expect cluster.desk.confirmed == 20
+  expect cluster.memberships().all(membership => membership == :alone(:a))
+}
+
+test "a server rejoins even while entries keep coming" {
+  var cluster = Cluster.new()
+  for number in 0..2000 { cluster.write("{number}") }
+  cluster.run(100, [:a], _ => true)
+  cluster.run(20, Side.all, _ => true)
+  expect cluster.desk.confirmed < 2000 and cluster.memberships().last() == :both(:a)
+}

@@ -10,6 +10,9 @@ pub const patience_ticks = 20
 // How long a server waits for an answer before it asks again.
 const retry_ticks = 8
 
+// How long a lone server waits between batches while its peer is catching up.
+const rejoin_pause_ticks = 16
+
 // How many slots one message carries to a peer that's behind.
 const catch_up_slots = 64
 
@@ -123,7 +126,7 @@ fn Server.news(self) -> Note {
 
 // Works on the open slot, if there's anything to decide.
 fn Server.drive(edit self) -> Message? {
-  if @is_behind() or @memory.wait > 0 { return none }
+  if @is_behind() { return none }
   match @disk.membership() {
     :both(_) => @seek_quorum()
     :alone(member) => {
@@ -139,10 +142,22 @@ fn Server.is_behind(self) -> Bool {
 }
 
 fn Server.decide_alone(edit self) {
-  if @next_batch() is some(batch) { @commit([Decree { batch, membership: :alone(@side) }]) }
+  if @hears_peer() and @disk.peer_saved == @disk.log.size {
+    @commit([@change_to(:both(@side))])
+  } else if @memory.wait == 0 and @next_batch() is some(batch) {
+    @commit([Decree { batch, membership: :alone(@side) }])
+
+    // A peer that's catching up would never reach the end of a log that grew without a pause.
+    if @hears_peer() { @memory.wait = rejoin_pause_ticks }
+  }
+}
+
+fn Server.change_to(self, membership: Membership) -> Decree {
+  Decree { batch: Batch { after: @disk.entry_count() }, membership }
 }
 
 fn Server.seek_quorum(edit self) -> Message? {
+  if @memory.wait > 0 { return none }
   slot = @disk.log.size
   if @disk.proposal is some(proposal) {
     if proposal.ballot == @disk.promised { return @ask(:accept(slot, proposal)) }
@@ -161,9 +176,7 @@ fn Server.seek_quorum(edit self) -> Message? {
 
 // Returns what this server would put in an empty slot, while both servers are members.
 fn Server.wanted(self) -> Decree? {
-  if not @hears_peer() {
-    return Decree { batch: Batch { after: @disk.entry_count() }, membership: :alone(@side) }
-  }
+  if not @hears_peer() { return @change_to(:alone(@side)) }
 
   // No member may fall more than a slot behind, which is why two slots are enough for the device.
   if @disk.membership() != :both(@side) or @disk.peer_saved < @disk.log.size { return none }
