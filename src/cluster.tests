@@ -1,4 +1,6 @@
-// These tests play out particular failures by hand, choosing which messages get through.
+// These tests play out particular failures by hand, choosing which messages get through. The last
+// ones leave every choice to an adversary.
+import random
 import ./protocol { Membership }
 
 // Ticks the running servers, and delivers whatever passes, along with the replies.
@@ -216,4 +218,148 @@ test "a server rejoins even while entries keep coming" {
   cluster.run(100, [:a], _ => true)
   cluster.run(20, Side.all, _ => true)
   expect cluster.desk.confirmed < 2000 and cluster.memberships().last() == :both(:a)
+}
+
+test "a server that hears of a slot it lacks, and then nothing more, still takes over" {
+  var cluster = Cluster.new()
+  cluster.write("pump")
+
+  // B votes for the entry, but A gets only a heartbeat that says how long B's log is.
+  cluster.run(2, Side.all, message => message is not :to_peer(:a, _, _))
+  cluster.run(30, [:b], message => not is_for_device(message))
+  heartbeat = cluster.sent_count
+  cluster.perform(:b, :update_peer)
+  cluster.deliver(heartbeat)
+  expect cluster.a.disk.log.size == 0 and cluster.a.disk.peer_saved == 1
+
+  cluster.run(50, [:a], _ => true)
+  expect cluster.entries_of(:a) == ["pump"] and cluster.memberships() == [:both(:a), :alone(:a)]
+}
+
+// Takes steps at random, and checks each rule in NOTES.md from the outside after every one.
+type Adversary {
+  cluster: Cluster,
+  rng: random.Rng,
+  silence: [Int; 2] = [0, 0],  // each server's ticks since it started or heard from the other
+}
+
+fn Adversary.step(edit self) {
+  before = copy @cluster
+  side = Side.all[@rng.below(2)]
+  match @rng.below(100) {
+    0 => {
+      @cluster.restart(side)
+      @silence[Int(side)] = 0
+    }
+    1..=3 => @cluster.write("entry {@cluster.desk.entries.size}")
+    4..=11 => {
+      ticks = @rng.below(40)
+      for _ in 0..ticks { @cluster.perform(side, :keep_time) }
+      @silence[Int(side)] += ticks
+    }
+    12..=15 => @cluster.offer_entries(side)
+    16..=29 => @cluster.perform(side, :drive)
+    30..=32 => @cluster.perform(side, :update_peer)
+    33..=34 => @cluster.perform(side, :release_device)
+    else => @move_a_message()
+  }
+
+  for id in before.sent_count..@cluster.sent_count {
+    if @cluster.wire[id] is :to_device(from, _, note) and note is not :status {
+      expect @silence[Int(from)] >= 20
+    }
+  }
+
+  check_log(before, @cluster)
+  check_device(before, @cluster)
+  check_members(before, @cluster)
+}
+
+// Mostly picks a recent message, so that ballots finish, but any message ever sent may turn up.
+fn Adversary.move_a_message(edit self) {
+  if @cluster.sent_count == 0 { return }
+  reach = if @rng.below(6) == 0 { @cluster.sent_count } else { min(4, @cluster.sent_count) }
+  id = @cluster.sent_count - 1 - @rng.below(reach)
+  message = @cluster.wire.get(id) else return
+  if message is :to_peer(to, _, _) { @silence[Int(to)] = 0 }
+  @cluster.deliver(id)
+  if @rng.below(10) < 8 { @cluster.discard(id) }
+}
+
+fn begins_with(log: [Decree], start: [Decree]) -> Bool { log.first_items(start.size) == start }
+
+fn latest_members(log: [Decree]) -> List<Side> {
+  if log.last()?.membership is some(:alone(side)) { [side] } else { [:a, :b] }
+}
+
+fn check_log(before: Cluster, after: Cluster) {
+  expect begins_with(after.committed, before.committed)
+  for side in Side.all {
+    expect begins_with(after.server(side).disk.log, before.server(side).disk.log)
+    expect begins_with(after.committed, after.server(side).disk.log)
+  }
+
+  logged = entries(after.committed)
+  expect logged == after.desk.entries.first_items(logged.size)
+  expect after.desk.confirmed <= logged.size
+}
+
+fn check_device(before: Cluster, after: Cluster) {
+  for slot in before.device.forgotten..before.device.forgotten + 2 {
+    some(vote) = before.device.vote(slot) else continue
+    expect after.committed.get(slot) == vote
+    if after.device.vote(slot) == vote { continue }
+    for side in latest_members(after.committed) {
+      expect after.server(side).disk.log.get(slot) == vote
+    }
+  }
+
+  batches = after.device.cells.count(cell => {
+    cell is :voted(decree) and not decree.batch.entries.is_empty()
+  })
+
+  expect batches <= 1
+}
+
+fn check_members(before: Cluster, after: Cluster) {
+  [member] = latest_members(before.committed) else return
+  if after.committed.size == before.committed.size { return }
+  expect after.server(member).disk.log == after.committed
+  expect after.committed.last()?.membership.leader() == member
+  if latest_members(after.committed) != [member] {
+    expect before.server(member.other()).disk.log == before.committed
+  }
+}
+
+fn abused_cluster(seed: Int, steps: Int) -> Cluster {
+  var adversary = Adversary { cluster: Cluster.new(), rng: random.new(seed) }
+  for _ in 0..steps { adversary.step() }
+  adversary.cluster
+}
+
+test "no order of events breaks a rule, and everything recovers afterward" (seed: Int) {
+  var cluster = abused_cluster(seed, 600)
+  cluster.run(150, Side.all, _ => true)
+  expect cluster.entries_of(:a) == cluster.desk.entries
+  expect cluster.a.disk.log == cluster.committed and cluster.b.disk.log == cluster.committed
+  expect latest_members(cluster.committed) == [:a, :b]
+  expect cluster.device.cells.all(cell => cell is :open(_))
+}
+
+test "after any order of events, a member can carry on with just the device" (seed: Int) {
+  side = each(Side.all)
+  var cluster = abused_cluster(seed, 300)
+  cluster.run(200, [side], _ => true)
+
+  // It has to wait if it was voted out, or was let back in but never told.
+  if latest_members(cluster.committed).has(side)
+      and cluster.server(side).disk.membership().has(side) {
+    expect latest_members(cluster.committed) == [side]
+    expect cluster.entries_of(side) == cluster.desk.entries
+  }
+}
+
+test "the adversary gets far enough to matter" {
+  memberships = abused_cluster(1, 3000).memberships()
+  expect [Membership.alone(:a), :alone(:b), :both(:a), :both(:b)].all(each => memberships.has(each))
 }

@@ -126,7 +126,8 @@ fn Server.news(self) -> Note {
 
 // Works on the open slot, if there's anything to decide.
 fn Server.drive(edit self) -> Message? {
-  if @is_behind() { return none }
+  // The device forgets only what every member has saved, so this server must have been removed.
+  if @memory.device_forgotten > @disk.log.size { return none }
   match @disk.membership() {
     :both(_) => @seek_quorum()
     :alone(member) => {
@@ -134,11 +135,6 @@ fn Server.drive(edit self) -> Message? {
       none
     }
   }
-}
-
-// Says whether the open slot is known to have been decided without this server.
-fn Server.is_behind(self) -> Bool {
-  max(@disk.peer_saved, @memory.device_forgotten) > @disk.log.size
 }
 
 fn Server.decide_alone(edit self) {
