@@ -2,7 +2,7 @@
 // can arrive late, out of order, many times or never, and each clock can run at any speed.
 import ./desk { Desk }
 import ./device { Device }
-import ./protocol { Decree, Message, Side }
+import ./protocol { Decree, Membership, Message, Side }
 import ./server { Duty, Server }
 
 pub type Cluster {
@@ -23,6 +23,10 @@ pub fn Cluster.new() -> Cluster {
 
 pub fn Cluster.server(self, side: Side) -> read Server {
   if side is :a { @a } else { @b }
+}
+
+pub fn Cluster.membership(self) -> Membership {
+  protocol.membership_at(@committed, @committed.size)
 }
 
 pub fn Cluster.write(edit self, entry: Str) { @desk.write(entry) }

@@ -1,7 +1,6 @@
 // These tests play out particular failures by hand, choosing which messages get through. The last
 // ones leave every choice to an adversary.
 import random
-import ./protocol { Membership }
 
 // Ticks the running servers, and delivers whatever passes, along with the replies.
 fn Cluster.run(edit self, ticks: Int, running: [Side], passes: fn(Message) -> Bool) {

@@ -1,0 +1,42 @@
+// Decides when each message arrives, if it does. The same seed gives the same decisions.
+import random
+
+pub type Percent = Int where 0 <= it <= 100
+pub type Delay = u32 where it >= 1
+
+// One copy of a message. `is_last` says that no other copy follows it.
+pub data Arrival { tick: Size, id: Size, is_last: Bool }
+
+pub type Network {
+  pub loss: Percent = 0,
+  pub duplicates: Percent = 0,
+  pub max_delay: Delay = 3,  // in ticks
+  rng: random.Rng,
+  arrivals: Heap<Arrival> = Heap(),
+}
+
+pub fn Network.new(seed: u64) -> Network { Network { rng: random.new(seed) } }
+
+// Schedules a message, and returns false if it's lost.
+pub fn Network.carry(edit self, id: Size, now: Size) -> Bool {
+  if @happens(@loss) { return false }
+  var tick = now + @delay()
+  if @happens(@duplicates) {
+    @arrivals.push(Arrival { tick, id, is_last: false }, is_sooner)
+    tick += @delay()
+  }
+
+  @arrivals.push(Arrival { tick, id, is_last: true }, is_sooner)
+  true
+}
+
+pub fn Network.next_arrival(edit self, now: Size) -> Arrival? {
+  if (try @arrivals.peek()).tick > now { return none }
+  @arrivals.pop(is_sooner)
+}
+
+fn Network.happens(edit self, chance: Percent) -> Bool { @rng.below(100) < chance }
+
+fn Network.delay(edit self) -> Size { @rng.between(1, @max_delay) }
+
+fn is_sooner(one: Arrival, other: Arrival) -> Bool { (one.tick, one.id) < (other.tick, other.id) }

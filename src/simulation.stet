@@ -1,0 +1,101 @@
+// Runs a cluster in ticks, over a network that can fail, with machines that can crash.
+import ./cluster { Cluster }
+import ./network { Delay, Network, Percent }
+import ./protocol { Node, Side }
+import ./server { Duty }
+
+pub type Step =
+  | log(Text)
+  | crash(Node)
+  | restart(Node)
+  | cut(Node, Node)
+  | heal(Node, Node)
+  | loss(Percent)
+  | duplicates(Percent)
+  | delay(Delay)
+  | wait(u32)
+  | settle
+
+pub type Simulation {
+  pub readonly cluster: Cluster,
+  pub readonly now: Size = 0,
+  network: Network,
+  down: Set<Node> = Set(),
+  cuts: Set<(Node, Node)> = Set(),  // each in both directions
+}
+
+pub fn Simulation.new(seed: u64) -> Simulation {
+  Simulation { cluster: Cluster.new(), network: Network.new(seed) }
+}
+
+pub fn Simulation.apply(edit self, step: Step) {
+  match step {
+    :log(entry) => @cluster.write(entry)
+    :crash(node) => @down.add(node)
+    :restart(node) => {
+      _ = @down.swap_remove(node)
+      if node is :server(side) { @cluster.restart(side) }
+    }
+    :cut(one, other) => @cuts.extend([(one, other), (other, one)])
+    :heal(one, other) => @cuts.retain(link => link != (one, other) and link != (other, one))
+    :loss(percent) => @network.loss = percent
+    :duplicates(percent) => @network.duplicates = percent
+    :delay(ticks) => @network.max_delay = ticks
+    :wait(ticks) => for _ in 0..ticks { @tick() }
+    :settle => @settle()
+  }
+}
+
+pub fn Simulation.is_up(self, node: Node) -> Bool { not @down.has(node) }
+
+fn Simulation.tick(edit self) {
+  @now += 1
+  first_id = @cluster.sent_count
+  while @network.next_arrival(@now) is some(arrival) {
+    (from, to) = @cluster.wire[arrival.id].ends()
+    if @is_up(to) and not @cuts.has((from, to)) { @cluster.deliver(arrival.id) }
+    if arrival.is_last { @cluster.discard(arrival.id) }
+  }
+
+  for side in Side.all {
+    @cluster.offer_entries(side)
+    if not @is_up(:server(side)) { continue }
+    for duty in Duty.all { @cluster.perform(side, duty) }
+  }
+
+  for id in first_id..@cluster.sent_count {
+    if not @network.carry(id, @now) { @cluster.discard(id) }
+  }
+}
+
+// Runs until the cluster is at rest, or until no entry has got any further for a long time.
+fn Simulation.settle(edit self) {
+  var idle_ticks = 0
+  while not @is_at_rest() and idle_ticks < 1000 + 20 * Int(@network.max_delay) {
+    before = @progress()
+    @tick()
+    idle_ticks = if @progress() == before { idle_ticks + 1 } else { 0 }
+  }
+}
+
+// Membership changes don't count, since on a bad enough network they never stop.
+fn Simulation.progress(self) -> Int {
+  @cluster.desk.confirmed + @cluster.a.disk.entry_count() + @cluster.b.disk.entry_count()
+}
+
+// Says whether every entry is logged, the members are just the servers that the leader can reach,
+// they hold the whole log, and the device holds no vote.
+fn Simulation.is_at_rest(self) -> Bool {
+  membership = @cluster.membership()
+  leader = membership.leader()
+  can_reach_peer = @is_up(:server(leader.other())) and not @cuts.has((:server(:a), :server(:b)))
+  members_hold_log = Side.all.all(side => {
+    not membership.has(side) or @cluster.server(side).disk.log.size == @cluster.committed.size
+  })
+
+  @cluster.desk.offer() is none
+    and @is_up(:server(leader))
+    and membership.has(leader.other()) == can_reach_peer
+    and members_hold_log
+    and @cluster.device.cells.all(cell => cell is :open(_))
+}
