@@ -24,11 +24,15 @@ pub type Simulation {
   cuts: Set<(Node, Node)> = Set(),  // each in both directions
 }
 
-pub fn Simulation.new(seed: u64) -> Simulation {
-  Simulation { cluster: Cluster.new(), network: Network.new(seed) }
+// Takes each step, and then lets the cluster settle.
+pub fn Simulation.play(seed: u64, steps: [Step]) -> Simulation {
+  var simulation = Simulation { cluster: Cluster.new(), network: Network.new(seed) }
+  for step in steps { simulation.apply(step) }
+  simulation.settle()
+  simulation
 }
 
-pub fn Simulation.apply(edit self, step: Step) {
+fn Simulation.apply(edit self, step: Step) {
   match step {
     :log(entry) => @cluster.write(entry)
     :crash(node) => @down.add(node)

@@ -1,49 +1,49 @@
 const a: Node = :server(:a)
 const b: Node = :server(:b)
 
-fn played(seed: u64, steps: [Step]) -> Simulation {
-  var simulation = Simulation.new(seed)
-  for step in steps { simulation.apply(step) }
-  simulation.apply(:settle)
-  simulation
-}
-
 fn Simulation.logged(self) -> List<Text> {
   @cluster.committed.flat_map(decree => decree.batch.entries)
 }
 
 test "the log keeps going whichever machine crashes, and whenever" (seed: u64) {
   (node, ticks) = (each(a, b, Node.device), each(0..12))
-  simulation = played(seed, [:log("pump"), :wait(u32(ticks)), :crash(node), :log("valve")])
+  simulation = Simulation.play(seed, [:log("pump"), :wait(u32(ticks)), :crash(node), :log("valve")])
   expect simulation.logged() == ["pump", "valve"] and simulation.is_at_rest()
 }
 
 test "the log keeps going whichever link is cut" (seed: u64) {
   (one, other) = each((a, b), (a, Node.device), (Node.device, b))
-  simulation = played(seed, [:log("pump"), :wait(4), :cut(one, other), :log("valve")])
+  simulation = Simulation.play(seed, [:log("pump"), :wait(4), :cut(one, other), :log("valve")])
   expect simulation.logged() == ["pump", "valve"] and simulation.is_at_rest()
 }
 
 test "a healed link lets the removed server back in" (seed: u64) {
-  simulation = played(seed, [:cut(a, b), :settle, :log("pump"), :settle, :heal(b, a)])
+  simulation = Simulation.play(seed, [:cut(a, b), :settle, :log("pump"), :settle, :heal(b, a)])
   expect simulation.cluster.committed.size == 3 and simulation.cluster.membership() is :both(_)
 }
 
 test "the servers can fail in turn, if the first has rejoined" (seed: u64) {
-  simulation =
-    played(seed, [:crash(a), :log("pump"), :settle, :restart(a), :settle, :crash(b), :log("valve")])
+  simulation = Simulation.play(seed, [
+    :crash(a),
+    :log("pump"),
+    :settle,
+    :restart(a),
+    :settle,
+    :crash(b),
+    :log("valve"),
+  ])
 
   expect simulation.logged() == ["pump", "valve"] and simulation.cluster.membership() == :alone(:a)
 }
 
 test "settling gives up when there's no quorum" {
-  simulation = played(1, [:crash(b), :crash(:device), :log("pump")])
+  simulation = Simulation.play(1, [:crash(b), :crash(:device), :log("pump")])
   expect simulation.logged().is_empty() and simulation.now == 1060
 }
 
 test "entries get through a bad network" (seed: u64) {
   weather: Step = each(Step.loss(50), :duplicates(100), :delay(60))
-  simulation = played(seed, [
+  simulation = Simulation.play(seed, [
     weather,
     :log("pump"),
     :wait(30),

@@ -1,0 +1,49 @@
+import server/scenarios { CommandResult, run_command }
+
+fn with_tool(scene: fn()) {
+  scenarios.run(main, autostart: false, files: [("script", "log Pump 2 greased\n")], scene)
+}
+
+test "a script is read from a file or from standard input" with scenarios {
+  with_tool(() => {
+    from_file = run_command("run script")
+    expect from_file.stdout.contains("Log: 1 committed, 0 waiting\n  1. [slot 0] Pump 2 greased\n")
+    expect run_command("run", input: "# today\r\n\r\nlog Pump 2 greased") == from_file
+  })
+}
+
+test "the report shows the log, the memberships and what's still waiting" with scenarios {
+  input = "log one\nsettle\ncrash A\nlog two\nsettle\ncrash B\nrestart A\nlog three\n"
+  with_tool(() => {
+    expect run_command("run", input: input).stdout.contains("""
+      Log: 2 committed, 1 waiting
+        1. [slot 0] one
+        2. [slot 2] two
+        waiting: three
+
+      Memberships
+        from slot 0: A and B, led by A
+        from slot 2: B alone
+
+      Servers
+        A: up, removed, holds 1 of 3 slots
+        B: down, leader, holds 3 of 3 slots
+      """)
+  })
+}
+
+test "an entry can't send control characters to the terminal" with scenarios {
+  with_tool(() => {
+    expect run_command("run", input: "log a\u{1b}[2Jb").stdout.contains("a\u{fffd}[2Jb")
+  })
+}
+
+test "a mistake is reported, and nothing is run" with scenarios {
+  with_tool(() => {
+    expect run_command("run", input: "log one\n\ncrash C\n")
+      == CommandResult { exit_code: 1, stderr: "spare: line 3: expected A, B or device\n" }
+    expect run_command("run missing")
+      == CommandResult { exit_code: 2, stderr: "spare: \"missing\": no such file or folder\n" }
+    expect run_command("run --seed -1").exit_code == 2
+  })
+}
