@@ -1,8 +1,8 @@
 import cli
 import io
 import ./report
-import ./script
-import ./simulation { Simulation, Step }
+import ./script { Step }
+import ./simulation { Simulation }
 
 // Simulates two servers and a spare voter that keep a maintenance log under Cheap Paxos.
 data Options {

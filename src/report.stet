@@ -1,9 +1,44 @@
 // What the command prints after a run.
 import printf
-import ./protocol { Membership, Side }
+import ./journal { Event, Storage }
+import ./protocol { Batch, Decree, Membership, Side }
+import ./script
 import ./simulation { Simulation }
 
-pub fn render(run: Simulation) -> Text { [log(run), memberships(run), servers(run)].join("\n") }
+pub fn render(run: Simulation) -> Text {
+  [timeline(run), log(run), memberships(run), servers(run), device(run)].join("\n")
+}
+
+fn timeline(run: Simulation) -> Text {
+  width = "{run.now}".size
+  var text = "Timeline: {run.now.with_noun("tick", "ticks")}\n"
+  for (tick, event) in run.journal.events {
+    text.add("  {"{tick}".pad_start(width)}  {narrate(event, run.cluster.committed)}\n")
+  }
+
+  text
+}
+
+fn narrate(event: Event, committed: [Decree]) -> Text {
+  match event {
+    :fault(step) => "> {script.line_of(step)}"
+    :lost_peer(side) => "{side.label} finds {side.other().label} unresponsive"
+    :device_voted(slot) => "the device votes in slot {slot}, for {summary(committed[slot])}"
+    :device_forgot(slot) => "the device forgets slot {slot}"
+    :new_membership(slot, :alone(member)) => "slot {slot} removes {member.other().label}"
+    :new_membership(slot, :both(leader)) => "slot {slot} lets {leader.other().label} rejoin"
+    :stalled => "gave up waiting for the cluster to settle"
+  }
+}
+
+fn summary(decree: Decree) -> Text {
+  Batch { after, entries } = decree.batch
+  match entries.size {
+    0 => describe(decree.membership)
+    1 => "entry {after + 1}"
+    else => "entries {after + 1} to {after + entries.size}"
+  }
+}
 
 fn log(run: Simulation) -> Text {
   var lines = "", count = 0
@@ -61,4 +96,19 @@ fn servers(run: Simulation) -> Text {
   }
 
   text
+}
+
+fn device(run: Simulation) -> Text {
+  messages = run.journal.device_messages.with_noun("message", "messages")
+  entries = run.journal.device_entries.with_noun("entry", "entries")
+  "Device: {if run.is_up(:device) { "up" } else { "down" }}\n"
+    + "  received: {messages}, carrying {entries}\n"
+    + "  peak storage: {amount(run.journal.peak)}\n"
+    + "  storage now: {amount(run.journal.storage)}\n"
+}
+
+fn amount(storage: Storage) -> Text {
+  votes = storage.votes.with_noun("vote", "votes")
+  entries = storage.entries.with_noun("entry", "entries")
+  "{votes}, {entries}, {storage.text_bytes.with_noun("byte", "bytes")} of text"
 }

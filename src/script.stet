@@ -1,7 +1,18 @@
 // The script format, which has one step on each line.
 import ./network { Delay, Percent }
 import ./protocol { Node }
-import ./simulation { Step }
+
+pub type Step =
+  | log(Text)
+  | crash(Node)
+  | restart(Node)
+  | cut(Node, Node)
+  | heal(Node, Node)
+  | loss(Percent)
+  | duplicates(Percent)
+  | delay(Delay)
+  | wait(u32)
+  | settle
 
 pub table Problem | message: LogLine {
   not_utf8        | "the line isn't UTF-8"
@@ -59,3 +70,27 @@ fn ticks(word: Str) -> u32? { u32.of(try word.to_u64()) }
 fn delay(word: Str) -> Delay? { Delay.of(try ticks(word)) }
 
 fn percent(word: Str) -> Percent? { Percent.of(try ticks(word.trim_suffix("%"))) }
+
+// Writes a step as a line of a script.
+pub fn line_of(step: Step) -> Text {
+  match step {
+    :log(entry) => "log {entry}"
+    :crash(node) => "crash {name(node)}"
+    :restart(node) => "restart {name(node)}"
+    :cut(one, other) => "cut {name(one)} {name(other)}"
+    :heal(one, other) => "heal {name(one)} {name(other)}"
+    :loss(chance) => "loss {chance}%"
+    :duplicates(chance) => "duplicates {chance}%"
+    :delay(count) => "delay {count}"
+    :wait(count) => "wait {count}"
+    :settle => "settle"
+  }
+}
+
+fn name(node: Node) -> Str {
+  match node {
+    :server(side) => side.label
+    :device => "device"
+    :desk => "desk"
+  }
+}

@@ -1,24 +1,15 @@
 // Runs a cluster in ticks, over a network that can fail, with machines that can crash.
 import ./cluster { Cluster }
-import ./network { Delay, Network, Percent }
+import ./journal { Journal }
+import ./network { Network }
 import ./protocol { Node, Side }
+import ./script { Step }
 import ./server { Duty }
-
-pub type Step =
-  | log(Text)
-  | crash(Node)
-  | restart(Node)
-  | cut(Node, Node)
-  | heal(Node, Node)
-  | loss(Percent)
-  | duplicates(Percent)
-  | delay(Delay)
-  | wait(u32)
-  | settle
 
 pub type Simulation {
   pub readonly cluster: Cluster,
   pub readonly now: Size = 0,
+  pub readonly journal: Journal,
   network: Network,
   down: Set<Node> = Set(),
   cuts: Set<(Node, Node)> = Set(),  // each in both directions
@@ -26,13 +17,19 @@ pub type Simulation {
 
 // Takes each step, and then lets the cluster settle.
 pub fn Simulation.play(seed: u64, steps: [Step]) -> Simulation {
-  var simulation = Simulation { cluster: Cluster.new(), network: Network.new(seed) }
+  var simulation = Simulation {
+    cluster: Cluster.new(),
+    journal: Journal.new(),
+    network: Network.new(seed),
+  }
+
   for step in steps { simulation.apply(step) }
   simulation.settle()
   simulation
 }
 
 fn Simulation.apply(edit self, step: Step) {
+  if step is not (:log(_) | :wait(_) | :settle) { @journal.note(@now, :fault(step)) }
   match step {
     :log(entry) => @cluster.write(entry)
     :crash(node) => @down.add(node)
@@ -57,7 +54,7 @@ fn Simulation.tick(edit self) {
   first_id = @cluster.sent_count
   while @network.next_arrival(@now) is some(arrival) {
     (from, to) = @cluster.wire[arrival.id].ends()
-    if @is_up(to) and not @cuts.has((from, to)) { @cluster.deliver(arrival.id) }
+    if @is_up(to) and not @cuts.has((from, to)) { @deliver(arrival.id) }
     if arrival.is_last { @cluster.discard(arrival.id) }
   }
 
@@ -67,9 +64,17 @@ fn Simulation.tick(edit self) {
     for duty in Duty.all { @cluster.perform(side, duty) }
   }
 
+  @journal.watch_servers(@now, @cluster)
   for id in first_id..@cluster.sent_count {
     if not @network.carry(id, @now) { @cluster.discard(id) }
   }
+}
+
+fn Simulation.deliver(edit self, id: Size) {
+  is_for_device = @cluster.wire[id] is :to_device(_, _, _)
+  @journal.count_delivery(@cluster.wire[id])
+  @cluster.deliver(id)
+  if is_for_device { @journal.watch_device(@now, @cluster.device) }
 }
 
 // Runs until the cluster is at rest, or until no entry has got any further for a long time.
@@ -80,6 +85,8 @@ fn Simulation.settle(edit self) {
     @tick()
     idle_ticks = if @progress() == before { idle_ticks + 1 } else { 0 }
   }
+
+  if not @is_at_rest() { @journal.note(@now, :stalled) }
 }
 
 // Membership changes don't count, since on a bad enough network they never stop.

@@ -1,3 +1,5 @@
+import ./journal { Storage }
+
 const a: Node = :server(:a)
 const b: Node = :server(:b)
 
@@ -53,4 +55,16 @@ test "entries get through a bad network" (seed: u64) {
     :restart(:device),
   ])
   expect simulation.logged() == ["pump", "valve"]
+}
+
+test "the device gets no message at all while nothing fails" (seed: u64, count: u8) {
+  simulation = Simulation.play(seed, List.filled(count, Step.log("pump")) + [:wait(200)])
+  expect simulation.logged().size == count and simulation.journal.device_messages == 0
+}
+
+test "the device's peak is one batch and one removal, however much is logged" (seed: u64) {
+  simulation = Simulation.play(seed, [Step.crash(b)] + List.filled(100, Step.log("pump")))
+  expect simulation.logged().size == 100
+  expect simulation.journal.peak == Storage { votes: 2, entries: 4, text_bytes: 16 }
+  expect simulation.journal.storage == Storage {}
 }

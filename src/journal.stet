@@ -1,0 +1,81 @@
+// An onlooker's record of a run: what happened when, and how much the device was used.
+import ./cluster { Cluster }
+import ./device { Device }
+import ./protocol { Membership, Message, Side }
+import ./script { Step }
+
+pub type Event =
+  | fault(Step)
+  | lost_peer(Side)
+  | device_voted(slot: Size)
+  | device_forgot(slot: Size)
+  | new_membership(slot: Size, membership: Membership)
+  | stalled
+
+// What the device holds, besides a few numbers for each of its two slots.
+pub data Storage { votes: Size = 0, entries: Size = 0, text_bytes: Size = 0 }
+
+pub type Journal {
+  pub readonly events: List<(Size, Event)> = [],  // each with its tick
+  pub readonly device_messages: Size = 0,
+  pub readonly device_entries: Size = 0,  // in those messages, counting repeats
+  pub readonly storage: Storage = Storage {},
+  pub readonly peak: Storage = Storage {},  // the most of each, at any moment
+  // How things stood at the last look.
+  slots_seen: Size = 0,
+  voted_slots: List<Size> = [],
+  heard_peer: [Bool; 2] = [true, true],
+}
+
+pub fn Journal.new() -> Journal { Journal {} }
+
+pub fn Journal.note(edit self, now: Size, take event: Event) { @events.push((now, event)) }
+
+pub fn Journal.count_delivery(edit self, message: Message) {
+  :to_device(_, _, note) = message else return
+  @device_messages += 1
+  if note is :accept(_, proposal) { @device_entries += proposal.decree.batch.entries.size }
+}
+
+pub fn Journal.watch_servers(edit self, now: Size, cluster: Cluster) {
+  for side in Side.all {
+    hears_peer = cluster.server(side).hears_peer()
+    if @heard_peer[Int(side)] and not hears_peer { @note(now, :lost_peer(side)) }
+    @heard_peer[Int(side)] = hears_peer
+  }
+
+  for slot in @slots_seen..cluster.committed.size {
+    membership = cluster.committed[slot].membership
+    if membership != protocol.membership_at(cluster.committed, slot) {
+      @note(now, :new_membership(slot, membership))
+    }
+  }
+
+  @slots_seen = cluster.committed.size
+}
+
+// To miss no peak, this has to be called after every message that the device gets.
+pub fn Journal.watch_device(edit self, now: Size, device: Device) {
+  for slot in copy @voted_slots {
+    if device.vote(slot) is none { @note(now, :device_forgot(slot)) }
+  }
+
+  var voted_slots = List<Size>()
+  @storage = Storage {}
+  for index, cell in device.cells {
+    :voted(decree) = cell else continue
+    slot = device.forgotten + index
+    if not @voted_slots.has(slot) { @note(now, :device_voted(slot)) }
+    voted_slots.push(slot)
+    @storage.votes += 1
+    @storage.entries += decree.batch.entries.size
+    @storage.text_bytes += decree.batch.entries.sum(entry => entry.size)
+  }
+
+  @voted_slots = voted_slots
+  @peak = Storage {
+    votes: max(@peak.votes, @storage.votes),
+    entries: max(@peak.entries, @storage.entries),
+    text_bytes: max(@peak.text_bytes, @storage.text_bytes),
+  }
+}
