@@ -3,6 +3,7 @@ import io
 import ./report
 import ./script { Step }
 import ./simulation { Simulation }
+import ./storm
 
 // Simulates two servers and a spare voter that keep a maintenance log under Cheap Paxos.
 data Options {
@@ -12,8 +13,14 @@ data Options {
 
 type Command =
   | run(script: cli.File?)  // play a script, or standard input, and report what happened
+  | random(Storm)           // print a script of random failures and returns
+
+data Storm {
+  failures: u32 = 10,  // how many things go wrong
+}
 
 Options is cli.Cli { seed as "--seed N", command as "COMMAND" }
+Storm is cli.Cli { failures as "--failures N" }
 
 type BadLine { number: Int, problem: script.Problem }
 
@@ -48,5 +55,8 @@ fn main() -> u8 {
   options = cli.read<Options>("spare") catch e { return cli.report(e) }
   match options.command {
     :run(file) => play(file, options.seed)
+    :random(Storm { failures }) => {
+      print(storm.make(options.seed, failures).map(step => "{script.line_of(step)}\n").join(""))
+    }
   }
 }

@@ -47,3 +47,13 @@ test "a mistake is reported, and nothing is run" with scenarios {
     expect run_command("run --seed -1").exit_code == 2
   })
 }
+
+test "a random script can be run, and depends only on its seed" with scenarios {
+  with_tool(() => {
+    made = run_command("random --seed 5 --failures 3")
+    expect made == run_command("random --seed 5 --failures 3")
+    expect made != run_command("random --seed 6 --failures 3")
+    count = made.stdout.count("log ")
+    expect run_command("run", input: made.stdout).stdout.contains("{count} committed, 0 waiting")
+  })
+}

@@ -4,13 +4,15 @@ import random
 pub type Percent = Int where 0 <= it <= 100
 pub type Delay = u32 where it >= 1
 
+pub const usual_delay: Delay = 3
+
 // One copy of a message. `is_last` says that no other copy follows it.
 pub data Arrival { tick: Size, id: Size, is_last: Bool }
 
 pub type Network {
   pub loss: Percent = 0,
   pub duplicates: Percent = 0,
-  pub max_delay: Delay = 3,  // in ticks
+  pub max_delay: Delay = usual_delay,  // in ticks
   rng: random.Rng,
   arrivals: Heap<Arrival> = Heap(),
 }

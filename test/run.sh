@@ -1,0 +1,26 @@
+#!/bin/sh
+# Runs the built program, $PROGRAM, on a long log, a long outage and a long storm.
+set -eu
+
+expect_line() {
+  grep -qxF -- "$1" report || { echo "expected the line '$1' in:"; tail -20 report; exit 1; }
+}
+
+entries() { seq "$1" | sed 's/^/log Valve /'; }
+
+entries 100000 | "$PROGRAM" run > report
+expect_line 'Log: 100000 committed, 0 waiting'
+expect_line '  received: 0 messages, carrying 0 entries'
+
+# B misses all of the log, catches up, and takes over.
+{ echo crash B; entries 100000; printf 'settle\nrestart B\nsettle\ncrash A\nlog Last\n'; } > script
+"$PROGRAM" run script > report
+expect_line 'Log: 100001 committed, 0 waiting'
+expect_line '  B: up, leader, holds 25,004 of 25,004 slots'
+expect_line '  peak storage: 2 votes, 4 entries, 28 bytes of text'
+
+"$PROGRAM" random --seed 7 --failures 5000 > script
+"$PROGRAM" run script > report
+expect_line "Log: $(grep -c '^log ' script) committed, 0 waiting"
+expect_line '  storage now: 0 votes, 0 entries, 0 bytes of text'
+"$PROGRAM" run script | cmp - report
