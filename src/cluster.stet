@@ -2,8 +2,8 @@
 // can arrive late, out of order, many times or never, and each clock can run at any speed.
 import ./desk { Desk }
 import ./device { Device }
-import ./protocol { Decree, Membership, Message, Side }
-import ./server { Duty, Server }
+import ./protocol { Decree, Membership, Message, Note, Side }
+import ./server { Duty, Input, Server }
 
 pub type Cluster {
   pub readonly a: Server,
@@ -35,50 +35,40 @@ pub fn Cluster.offer_entries(edit self, to: Side) {
   if @desk.offer() is some(batch) { @send(:submit(to, batch)) }
 }
 
-pub fn Cluster.restart(edit self, side: Side) {
-  edit server = if side is :a { @a } else { @b }
-  server.restart()
-}
+pub fn Cluster.restart(edit self, side: Side) { @step_server(side, :restart) }
 
-pub fn Cluster.perform(edit self, side: Side, duty: Duty) {
-  edit server = if side is :a { @a } else { @b }
-  message = server.perform(duty)
-  if server.disk.log.get(@committed.size) is some(decree) { @committed.push(decree) }
-  @send(message)
-}
+pub fn Cluster.perform(edit self, side: Side, duty: Duty) { @step_server(side, :duty(duty)) }
 
 // Hands a message to its recipient. It stays on the wire until it's discarded.
 pub fn Cluster.deliver(edit self, id: Size) {
   require @wire.has(id)
 
-  match copy @wire[id] {
-    :to_peer(to, saved, note) => {
-      edit server = if to is :a { @a } else { @b }
-      reply = server.hear_peer(saved, note)
-      if server.disk.log.get(@committed.size) is some(decree) { @committed.push(decree) }
-      @send(reply)
+  message = copy @wire[id]
+  match message {
+    :to_peer(to, _, _) | :from_device(to, _, _) | :submit(to, _) => {
+      @step_server(to, :message(message))
     }
-    :to_device(from, released, note) => {
-      answer = @device.receive(released, note)
-      if @device.vote(@committed.size) is some(decree) { @committed.push(decree) }
-      @send(:from_device(from, @device.forgotten, answer))
-    }
-    :from_device(to, forgotten, note) => {
-      edit server = if to is :a { @a } else { @b }
-      @send(server.hear_device(forgotten, note))
-    }
-    :submit(to, batch) => {
-      edit server = if to is :a { @a } else { @b }
-      @send(server.hear_desk(batch))
-    }
+    :to_device(from, released, note) => @step_device(from, released, note)
     :receipt(_, entry_count) => @desk.confirm(entry_count)
   }
 }
 
 pub fn Cluster.discard(edit self, id: Size) { _ = @wire.swap_remove(id) }
 
-fn Cluster.send(edit self, take message: Message?) {
-  some(sent) = take message else return
-  @wire[@sent_count] = sent
+fn Cluster.step_server(edit self, side: Side, input: Input) {
+  edit server = if side is :a { @a } else { @b }
+  output = server.react(input)
+  if server.disk.log.get(@committed.size) is some(decree) { @committed.push(decree) }
+  if output is some(message) { @send(message) }
+}
+
+fn Cluster.step_device(edit self, from: Side, released: Size, note: Note) {
+  answer = @device.receive(released, note)
+  if @device.vote(@committed.size) is some(decree) { @committed.push(decree) }
+  @send(:from_device(from, @device.forgotten, answer))
+}
+
+fn Cluster.send(edit self, take message: Message) {
+  @wire[@sent_count] = message
   @sent_count += 1
 }

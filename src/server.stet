@@ -1,6 +1,6 @@
 // The rules that each main server follows.
 //
-// A server takes one message or does one duty at a time, and sends at most one message for it. Its
+// A server takes one input at a time, and sends at most one message for it. Its
 // disk is saved before that message leaves.
 import ./protocol { Ballot, Batch, Decree, Membership, Message, Note, Proposal, Side }
 
@@ -39,23 +39,37 @@ pub type Server { pub readonly side: Side, pub readonly disk: Disk, memory: Memo
 // What a server does on each tick of its clock.
 pub type Duty = keep_time | drive | update_peer | release_device
 
-pub fn Server.new(side: Side) -> Server { Server { side, disk: Disk {}, memory: Memory {} } }
+pub type Input = duty(Duty) | message(Message) | restart
 
-pub fn Server.restart(edit self) { @memory = Memory {} }
+pub fn Server.new(side: Side) -> Server { Server { side, disk: Disk {}, memory: Memory {} } }
 
 pub fn Disk.membership(self) -> Membership { protocol.membership_at(@log, @log.size) }
 
 pub fn Disk.entry_count(self) -> Size { protocol.entries_before(@log, @log.size) }
 
 // The slots below this one have been saved by every remaining server.
-pub fn Server.released(self) -> Size {
+fn Server.released(self) -> Size {
   if @disk.membership() == :alone(@side) { return @disk.log.size }
   min(@disk.log.size, @disk.peer_saved)
 }
 
 pub fn Server.hears_peer(self) -> Bool { @memory.silence < patience_ticks }
 
-pub fn Server.perform(edit self, duty: Duty) -> Message? {
+pub fn Server.react(edit self, input: Input) -> Message? {
+  match input {
+    :duty(duty) => @perform(duty)
+    :message(:submit(_, batch)) => @hear_desk(batch)
+    :message(:to_peer(_, saved, note)) => @hear_peer(saved, note)
+    :message(:from_device(_, forgotten, note)) => @hear_device(forgotten, note)
+    :message(:to_device(_, _, _) | :receipt(_, _)) => panic("that message isn't for a server")
+    :restart => {
+      @memory = Memory {}
+      none
+    }
+  }
+}
+
+fn Server.perform(edit self, duty: Duty) -> Message? {
   match duty {
     :keep_time => {
       if @memory.wait > 0 { @memory.wait -= 1 }
@@ -68,12 +82,12 @@ pub fn Server.perform(edit self, duty: Duty) -> Message? {
   }
 }
 
-pub fn Server.hear_desk(edit self, batch: Batch) -> Message {
+fn Server.hear_desk(edit self, batch: Batch) -> Message {
   @memory.offer = batch
   :receipt(@side, @disk.entry_count())
 }
 
-pub fn Server.hear_peer(edit self, saved: Size, note: Note) -> Message? {
+fn Server.hear_peer(edit self, saved: Size, note: Note) -> Message? {
   @memory.silence = 0
   @disk.peer_saved = max(@disk.peer_saved, saved)
   match note {
@@ -83,7 +97,7 @@ pub fn Server.hear_peer(edit self, saved: Size, note: Note) -> Message? {
   }
 }
 
-pub fn Server.hear_device(edit self, forgotten: Size, note: Note) -> Message? {
+fn Server.hear_device(edit self, forgotten: Size, note: Note) -> Message? {
   @memory.device_forgotten = max(@memory.device_forgotten, forgotten)
   @hear_answer(note)
 }
