@@ -1,4 +1,5 @@
 // The auxiliary voter. It never speaks first, has no clock, and saves its state before it answers.
+import ./moves
 import ./protocol { Ballot, Decree, Note }
 
 // One slot for the entries that a failure left unfinished, and one for the smaller membership.
@@ -19,6 +20,9 @@ pub fn Device.new() -> Device { Device {} }
 
 // Answers a server, which says that every remaining server has saved the slots below `released`.
 pub fn Device.receive(edit self, released: Size, note: Note) -> Note {
+  claim moves.is_device_move(old self, self, released, note)
+  claim moves.device_may_send(self, result)
+
   @forget_below(released)
   (:prepare(slot, _) | :accept(slot, _)) = note else return :status
   if not (0 <= slot - @forgotten < capacity) { return :status }

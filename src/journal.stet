@@ -64,7 +64,7 @@ pub fn Journal.watch_device(edit self, now: Size, device: Device) {
   @storage = Storage {}
   for index, cell in device.cells {
     :voted(decree) = cell else continue
-    slot = device.forgotten + index
+    slot = Size(device.forgotten + index)
     if not @voted_slots.has(slot) { @note(now, :device_voted(slot)) }
     voted_slots.push(slot)
     @storage.votes += 1

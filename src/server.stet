@@ -2,6 +2,7 @@
 //
 // A server takes one input at a time, and sends at most one message for it. Its
 // disk is saved before that message leaves.
+import ./moves
 import ./protocol { Ballot, Batch, Decree, Membership, Message, Note, Proposal, Side }
 
 // A peer that has been silent for this long is unresponsive.
@@ -56,6 +57,22 @@ fn Server.released(self) -> Size {
 pub fn Server.hears_peer(self) -> Bool { @memory.silence < patience_ticks }
 
 pub fn Server.react(edit self, input: Input) -> Message? {
+  claim @side == old @side
+  claim moves.is_server_move(@side, old @disk, @disk, input)
+  claim if result is some(message) { moves.server_may_send(@side, @disk, message) }
+
+  // The device is sent nothing but leave to forget, until 20 ticks pass with no word from the peer.
+  claim if result is some(:to_device(_, _, note)) { note is :status or @memory.silence >= 20 }
+  claim @memory.silence == match input {
+    :message(:to_peer(_, _, _)) | :restart => 0
+    :duty(:keep_time) => if old @memory.silence < 20 {
+      old @memory.silence + 1
+    } else {
+      old @memory.silence
+    }
+    else => old @memory.silence
+  }
+
   match input {
     :duty(duty) => @perform(duty)
     :message(:submit(_, batch)) => @hear_desk(batch)
