@@ -1,0 +1,81 @@
+part of safety
+
+pub proof fn message_stays_true(world: World, next: World, message: Message) {
+  require world.is_sound(), next.is_sound(), world.leads_to(next), world.bears_out(message)
+  claim next.bears_out(message)
+}
+
+pub proof fn server_tells_truth(world: World, side: Side, message: Message) {
+  require world.is_sound(), moves.server_may_send(side, world.disk(side), message)
+  claim world.bears_out(message)
+}
+
+pub proof fn device_tells_truth(world: World, note: Note) {
+  require world.is_sound(), moves.device_may_send(world.device, note)
+  claim world.device_said(note)
+}
+
+pub proof fn server_move(world: World, side: Side, input: Input, disk: Disk) {
+  require world.is_sound(), world.may_give(side, input)
+  require moves.is_server_move(side, world.disk(side), disk, input)
+  claim world.leads_to(world.after_server(side, disk, moves.note_in(input)))
+  claim world.after_server(side, disk, moves.note_in(input)).is_sound()
+
+  before = world.disk(side)
+  note = moves.note_in(input)
+  if moves.holds_on(before, disk) {
+    holding_on(world, side, disk, note)
+  } else if moves.proposes(side, before, disk, note) {
+    proposing(world, side, disk, note)
+  } else if moves.votes(before, disk, note) {
+    voting(world, side, disk, note)
+  } else if moves.learns(before, disk, note) {
+    learning(world, side, disk, note)
+  } else {
+    deciding_alone(world, side, disk, note)
+  }
+}
+
+proof fn holding_on(world: World, side: Side, disk: Disk, note: Note) {
+  require world.is_sound(), disk.peer_saved <= world.saved(side.other())
+  require moves.holds_on(world.disk(side), disk)
+  claim world.leads_to(world.after_server(side, disk, note))
+  claim world.after_server(side, disk, note).is_sound()
+}
+
+proof fn proposing(world: World, side: Side, disk: Disk, note: Note) {
+  require world.is_sound(), disk.peer_saved <= world.saved(side.other())
+  require moves.proposes(side, world.disk(side), disk, note)
+  require world.server_said(side.other(), note) or world.device_said(note)
+  claim world.leads_to(world.after_server(side, disk, note))
+  claim world.after_server(side, disk, note).is_sound()
+}
+
+proof fn voting(world: World, side: Side, disk: Disk, note: Note) {
+  require world.is_sound(), disk.peer_saved <= world.saved(side.other())
+  require moves.votes(world.disk(side), disk, note), world.server_said(side.other(), note)
+  claim world.leads_to(world.after_server(side, disk, note))
+  claim world.after_server(side, disk, note).is_sound()
+}
+
+proof fn learning(world: World, side: Side, disk: Disk, note: Note) {
+  require world.is_sound(), disk.peer_saved <= world.saved(side.other())
+  require moves.learns(world.disk(side), disk, note)
+  require world.server_said(side.other(), note) or world.device_said(note)
+  claim world.leads_to(world.after_server(side, disk, note))
+  claim world.after_server(side, disk, note).is_sound()
+}
+
+proof fn deciding_alone(world: World, side: Side, disk: Disk, note: Note) {
+  require world.is_sound(), disk.peer_saved <= world.saved(side.other())
+  require moves.decides_alone(side, world.disk(side), disk)
+  claim world.leads_to(world.after_server(side, disk, note))
+  claim world.after_server(side, disk, note).is_sound()
+}
+
+pub proof fn device_move(world: World, from: Side, released: Size, note: Note, device: Device) {
+  require world.is_sound(), world.bears_out(:to_device(from, released, note))
+  require moves.is_device_move(world.device, device, released, note)
+  claim world.leads_to(world.after_device(from, device, note))
+  claim world.after_device(from, device, note).is_sound()
+}

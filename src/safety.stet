@@ -1,0 +1,225 @@
+// Why the moves in moves.stet are safe: what's true of the whole cluster between any two of them.
+// None of this is in the built program.
+import ./device { Device }
+import ./moves { device_is_open, device_vote, voters }
+import ./protocol { Decree, Message, Note, Proposal, Side }
+import ./server { Disk, Input }
+
+part proofs/safety
+
+// A proposal that has been made.
+pub data Bid { slot: Size, by: Side, proposal: Proposal }
+
+// How a slot was committed: by the first vote for this bid, from the device or else the other
+// server.
+pub data Win { bid: Bid, by_device: Bool }
+
+// What the proof remembers. A slot that a server decided alone has no win.
+pub spec data History { bids: List<Bid>, wins: List<Win?> }
+
+pub spec data World { a: Disk, b: Disk, device: Device, committed: List<Decree>, history: History }
+
+pub spec fn World.disk(self, side: Side) -> Disk {
+  if side is :a { @a } else { @b }
+}
+
+spec fn World.saved(self, side: Side) -> Int { @disk(side).log.size }
+
+spec fn World.is_member(self, side: Side) -> Bool { voters(@committed, @committed.size).has(side) }
+
+spec fn World.win(self, slot: Int) -> Win? {
+  if 0 <= slot < @history.wins.size { @history.wins[slot] } else { none }
+}
+
+// A voter backs a ballot if it could still vote for it, or cast the winning vote for it or a lower
+// one. Once it stops backing a ballot, it never does again.
+spec fn World.server_backs(self, side: Side, slot: Int, ballot: Int) -> Bool {
+  if @saved(side) < slot { return true }
+  if @saved(side) == slot { return @disk(side).promised <= ballot }
+  some(win) = @win(slot) else return false
+  not win.by_device and win.bid.by != side and win.bid.proposal.ballot <= ballot
+}
+
+spec fn World.device_backs(self, slot: Int, ballot: Int) -> Bool {
+  device_is_open(@device, slot, ballot)
+    or (@win(slot) is some(win) and win.by_device and win.bid.proposal.ballot <= ballot)
+}
+
+spec fn World.is_viable(self, bid: Bid) -> Bool {
+  @server_backs(bid.by.other(), bid.slot, bid.proposal.ballot)
+    or @device_backs(bid.slot, bid.proposal.ballot)
+}
+
+pub spec fn World.is_sound(self) -> Bool {
+  @history.wins.size == @committed.size
+    and @server_is_sound(:a)
+    and @server_is_sound(:b)
+    and @device_is_sound()
+    and (every bid in @history.bids { @bid_is_sound(bid) })
+    and (every slot in 0..@committed.size { @slot_is_sound(slot) })
+    and @bids_agree()
+}
+
+// The heart of Paxos: while a bid can still win, every higher bid is for the same decree.
+spec fn World.bids_agree(self) -> Bool {
+  every low in @history.bids {
+    every high in @history.bids {
+      if low.slot == high.slot and low.proposal.ballot <= high.proposal.ballot and @is_viable(low) {
+        low.proposal.decree == high.proposal.decree
+      }
+    }
+  }
+}
+
+spec fn World.server_is_sound(self, side: Side) -> Bool {
+  disk = @disk(side)
+  disk.log.is_prefix_of(@committed)
+    and disk.peer_saved <= @saved(side.other())
+    and (not @is_member(side) or disk.log.size >= @committed.size - 1)
+    and if disk.proposal is some(proposal) {
+      proposal.ballot <= disk.promised
+        and @history.bids.has(Bid { slot: disk.log.size, by: side, proposal })
+    }
+}
+
+spec fn World.device_is_sound(self) -> Bool {
+  @is_released(@device.forgotten)
+    and @vote_is_committed(@device.forgotten)
+    and @vote_is_committed(@device.forgotten + 1)
+}
+
+spec fn World.vote_is_committed(self, slot: Int) -> Bool {
+  if device_vote(@device, slot) is some(decree) {
+    0 <= slot < @committed.size and @committed[slot] == decree
+  }
+}
+
+// Every member has saved this many slots.
+spec fn World.is_released(self, count: Int) -> Bool {
+  (not @is_member(:a) or count <= @saved(:a)) and (not @is_member(:b) or count <= @saved(:b))
+}
+
+spec fn World.bid_is_sound(self, bid: Bid) -> Bool {
+  ballot = bid.proposal.ballot
+  peer = bid.by.other()
+  membership = voters(@committed, bid.slot)
+  has_quorum =
+    not @server_backs(peer, bid.slot, ballot - 1) or not @device_backs(bid.slot, ballot - 1)
+  is_remembered = @disk(bid.by).proposal is some(latest) and latest.ballot >= ballot
+
+  membership is :both(_)
+    and (if ballot == 0 { membership == :both(bid.by) } else { bid.by.owns(ballot) and has_quorum })
+    and not @server_backs(bid.by, bid.slot, ballot - 1)
+    and (@saved(bid.by) > bid.slot or is_remembered)
+    and (not bid.proposal.decree.membership.has(peer) or @saved(peer) >= bid.slot)
+}
+
+spec fn World.slot_is_sound(self, slot: Int) -> Bool {
+  if not (0 <= slot < @committed.size) { return false }
+  if voters(@committed, slot) is :alone(side) { return @saved(side) > slot and @win(slot) is none }
+  some(Win { bid, by_device }) = @win(slot) else return false
+  @history.bids.has(bid)
+    and bid.slot == slot
+    and bid.proposal.decree == @committed[slot]
+    and if by_device {
+      slot < @device.forgotten or device_vote(@device, slot) is not none
+    } else {
+      @saved(bid.by.other()) > slot
+    }
+}
+
+// What the message says is true, and will stay so, however late it arrives.
+pub spec fn World.bears_out(self, message: Message) -> Bool {
+  match message {
+    :to_peer(to, saved, note) => saved <= @saved(to.other()) and @server_said(to.other(), note)
+    :to_device(from, released, note) => @is_released(released) and @server_said(from, note)
+    :from_device(_, _, note) => @device_said(note)
+    :submit(_, _) | :receipt(_, _) => true
+  }
+}
+
+spec fn World.server_said(self, side: Side, note: Note) -> Bool {
+  match note {
+    :promise(slot, ballot, earlier) => {
+      not @server_backs(side, slot, ballot - 1)
+        and (if earlier is some(proposal) { @history.bids.has(Bid { slot, by: side, proposal }) })
+        and every bid in @history.bids {
+          if bid.slot == slot and bid.by == side and bid.proposal.ballot < ballot {
+            earlier is some(proposal) and bid.proposal.ballot <= proposal.ballot
+          }
+        }
+    }
+    :accept(slot, proposal) => @history.bids.has(Bid { slot, by: side, proposal })
+    :outcome(slot, decrees) => moves.is_excerpt(@committed, slot, decrees)
+    :status | :prepare(_, _) | :outbid(_, _) => true
+  }
+}
+
+spec fn World.device_said(self, note: Note) -> Bool {
+  match note {
+    :promise(slot, ballot, earlier) => earlier is none and not @device_backs(slot, ballot - 1)
+    :outcome(slot, decrees) => moves.is_excerpt(@committed, slot, decrees)
+    :status | :outbid(_, _) => true
+    :prepare(_, _) | :accept(_, _) => false
+  }
+}
+
+pub spec fn World.may_give(self, side: Side, input: Input) -> Bool {
+  if input is :message(message) { message.ends().1 == :server(side) and @bears_out(message) }
+}
+
+// The world after a server has heard a note, and been left with this disk.
+pub spec fn World.after_server(self, side: Side, disk: Disk, note: Note) -> World {
+  var next = if side is :a { World { ..self, a: disk } } else { World { ..self, b: disk } }
+  if disk.proposal is some(proposal) {
+    next.history.bids = @history.bids + [Bid { slot: disk.log.size, by: side, proposal }]
+  }
+
+  if disk.log.size > @committed.size {
+    next.committed = @committed + [disk.log[@committed.size]]
+    next.history.wins = @history.wins + [@win_by(side.other(), note, false)]
+  }
+
+  next
+}
+
+pub spec fn World.after_device(self, from: Side, device: Device, note: Note) -> World {
+  var next = World { ..self, device }
+  if device_vote(device, @committed.size) is some(decree) {
+    next.committed = @committed + [decree]
+    next.history.wins = @history.wins + [@win_by(from, note, true)]
+  }
+
+  next
+}
+
+spec fn World.win_by(self, by: Side, note: Note, by_device: Bool) -> Win? {
+  if voters(@committed, @committed.size) is :alone(_) { return none }
+  :accept(slot, proposal) = note else return none
+  Win { bid: Bid { slot, by, proposal }, by_device }
+}
+
+// What every move has in common, which is enough to keep old messages true.
+pub spec fn World.leads_to(self, next: World) -> Bool {
+  @committed.is_prefix_of(next.committed)
+    and next.committed.size <= @committed.size + 1
+    and @server_leads_to(next, :a)
+    and @server_leads_to(next, :b)
+    and (every bid in @history.bids { next.history.bids.has(bid) })
+    and (every bid in next.history.bids {
+      @history.bids.has(bid) or @server_backs(bid.by, bid.slot, bid.proposal.ballot)
+    })
+    and every slot: Int {
+      every ballot: Int {
+        @device_backs(slot, ballot) or not next.device_backs(slot, ballot)
+      }
+    }
+}
+
+spec fn World.server_leads_to(self, next: World, side: Side) -> Bool {
+  @saved(side) <= next.saved(side) and every slot: Int {
+    every ballot: Int {
+      @server_backs(side, slot, ballot) or not next.server_backs(side, slot, ballot)
+    }
+  }
+}
