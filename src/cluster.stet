@@ -2,7 +2,9 @@
 // can arrive late, out of order, many times or never, and each clock can run at any speed.
 import ./desk { Desk }
 import ./device { Device }
+import ./moves
 import ./protocol { Decree, Membership, Message, Note, Side }
+import ./safety { History, World }
 import ./server { Duty, Input, Server }
 
 pub type Cluster {
@@ -15,6 +17,47 @@ pub type Cluster {
   pub readonly sent_count: Size = 0,
   // Every decree that a quorum has voted for. This is an onlooker's record, which no node reads.
   pub readonly committed: List<Decree> = [],
+  history: ProofOnly<History> = proof_only(History { bids: [], wins: [] }),
+}
+  // What the proof carries from one step to the next.
+  claim @a.side == :a and @b.side == :b and @world().is_sound()
+  claim every _, message in @wire { @world().bears_out(message) }
+
+  // The servers and the device never disagree about a slot.
+  claim @a.disk.log.is_prefix_of(@committed) and @b.disk.log.is_prefix_of(@committed)
+  claim every index, cell in @device.cells {
+    if cell is :voted(decree) { @committed.get(@device.forgotten + index) == decree }
+  }
+
+  // What's committed is never changed, and some machine always holds it.
+  claim every method { (old @committed).is_prefix_of(@committed) }
+  claim every slot in 0..@committed.size {
+    slot < max(@a.disk.log.size, @b.disk.log.size) or moves.device_vote(@device, slot) is not none
+  }
+
+  // Every member has saved each slot that the device has forgotten.
+  claim not @membership().has(:a) or @device.forgotten <= @a.disk.log.size
+  claim not @membership().has(:b) or @device.forgotten <= @b.disk.log.size
+
+  claim every method {
+    earns_its_place(old self, self, :a) and earns_its_place(old self, self, :b)
+  }
+
+// A server rejoins or takes the lead only if it holds all that was committed until then. While it's
+// out, only the other server adds to the log.
+spec fn earns_its_place(before: Cluster, after: Cluster, side: Side) -> Bool {
+  was = moves.voters(before.committed, before.committed.size)
+  now = moves.voters(after.committed, after.committed.size)
+  is_promoted =
+    (now.has(side) and not was.has(side)) or (now.leader() == side and was.leader() != side)
+  (not is_promoted or before.committed.is_prefix_of(after.world().disk(side).log))
+    and (was.has(side)
+      or after.committed == before.committed
+      or after.world().disk(side.other()).log == after.committed)
+}
+
+spec fn Cluster.world(self) -> World {
+  World { a: @a.disk, b: @b.disk, device: @device, committed: @committed, history: @history }
 }
 
 pub fn Cluster.new() -> Cluster {
@@ -56,19 +99,50 @@ pub fn Cluster.deliver(edit self, id: Size) {
 pub fn Cluster.discard(edit self, id: Size) { _ = @wire.swap_remove(id) }
 
 fn Cluster.step_server(edit self, side: Side, input: Input) {
+  proved require @world().may_give(side, input)
+
+  spec before = @world()
   edit server = if side is :a { @a } else { @b }
   output = server.react(input)
+  spec disk = server.disk
   if server.disk.log.get(@committed.size) is some(decree) { @committed.push(decree) }
-  if output is some(message) { @send(message) }
+
+  spec after = before.after_server(side, disk, moves.note_in(input))
+  @history = proof_only(after.history)
+  proof safety.server_move(before, side, input, disk)
+  prove identical(@world(), after)
+  prove every _, sent in @wire { after.bears_out(sent) } by {
+    safety.message_stays_true(before, after, sent)
+  }
+
+  if output is some(message) {
+    proof safety.server_tells_truth(after, side, message)
+    @send(message)
+  }
 }
 
 fn Cluster.step_device(edit self, from: Side, released: Size, note: Note) {
+  proved require @world().bears_out(:to_device(from, released, note))
+
+  spec before = @world()
   answer = @device.receive(released, note)
   if @device.vote(@committed.size) is some(decree) { @committed.push(decree) }
+
+  spec after = before.after_device(from, @device, note)
+  @history = proof_only(after.history)
+  proof safety.device_move(before, from, released, note, @device)
+  prove identical(@world(), after)
+  prove every _, sent in @wire { after.bears_out(sent) } by {
+    safety.message_stays_true(before, after, sent)
+  }
+
+  proof safety.device_tells_truth(after, answer)
   @send(:from_device(from, @device.forgotten, answer))
 }
 
 fn Cluster.send(edit self, take message: Message) {
+  proved require @world().bears_out(message)
+
   @wire[@sent_count] = message
   @sent_count += 1
 }

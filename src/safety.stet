@@ -155,7 +155,7 @@ spec fn World.server_said(self, side: Side, note: Note) -> Bool {
   }
 }
 
-spec fn World.device_said(self, note: Note) -> Bool {
+pub spec fn World.device_said(self, note: Note) -> Bool {
   match note {
     :promise(slot, ballot, earlier) => earlier is none and not @device_backs(slot, ballot - 1)
     :outcome(slot, decrees) => moves.is_excerpt(@committed, slot, decrees)
