@@ -21,6 +21,8 @@ pub type Cluster {
 }
   // What the proof carries from one step to the next.
   claim @a.side == :a and @b.side == :b and @world().is_sound()
+  claim @world().was_written(@a.offer()) and @world().was_written(@b.offer())
+  claim @desk.confirmed <= moves.entry_count(@committed, @committed.size)
   claim every _, message in @wire { @world().bears_out(message) }
 
   // The servers and the device never disagree about a slot.
@@ -57,7 +59,23 @@ spec fn earns_its_place(before: Cluster, after: Cluster, side: Side) -> Bool {
 }
 
 spec fn Cluster.world(self) -> World {
-  World { a: @a.disk, b: @b.disk, device: @device, committed: @committed, history: @history }
+  World {
+    a: @a.disk,
+    b: @b.disk,
+    device: @device,
+    committed: @committed,
+    written: @desk.entries,
+    history: @history,
+  }
+}
+
+// The log has the desk's entries in the order that they were written, with none skipped or
+// repeated, and it has each one that the desk was told it has.
+pub proof fn logs_each_entry_once(cluster: Cluster) {
+  claim safety.entries_in(cluster.committed).is_prefix_of(cluster.desk.entries)
+  claim cluster.desk.confirmed <= safety.entries_in(cluster.committed).size
+
+  safety.log_follows_desk(cluster.world(), cluster.committed.size)
 }
 
 pub fn Cluster.new() -> Cluster {
@@ -72,7 +90,16 @@ pub fn Cluster.membership(self) -> Membership {
   protocol.membership_at(@committed, @committed.size)
 }
 
-pub fn Cluster.write(edit self, entry: Str) { @desk.write(entry) }
+pub fn Cluster.write(edit self, entry: Str) {
+  claim @desk.entries == old @desk.entries + [entry]
+
+  spec before = @world()
+  @desk.write(entry)
+  proof safety.writing(before, entry)
+  prove every _, sent in @wire { @world().bears_out(sent) } by {
+    safety.message_stays_true(before, @world(), sent)
+  }
+}
 
 pub fn Cluster.offer_entries(edit self, to: Side) {
   if @desk.offer() is some(batch) { @send(:submit(to, batch)) }
@@ -103,13 +130,14 @@ fn Cluster.step_server(edit self, side: Side, input: Input) {
 
   spec before = @world()
   edit server = if side is :a { @a } else { @b }
+  spec offer = server.offer()
   output = server.react(input)
   spec disk = server.disk
   if server.disk.log.get(@committed.size) is some(decree) { @committed.push(decree) }
 
   spec after = before.after_server(side, disk, moves.note_in(input))
   @history = proof_only(after.history)
-  proof safety.server_move(before, side, input, disk)
+  proof safety.server_move(before, side, input, offer, disk)
   prove identical(@world(), after)
   prove every _, sent in @wire { after.bears_out(sent) } by {
     safety.message_stays_true(before, after, sent)

@@ -1,12 +1,21 @@
 // The moves that Cheap Paxos allows a node, without the timers that choose among them. The nodes'
 // code is proved to make only these.
 import ./device { Device }
-import ./protocol { Decree, Membership, Message, Note, Proposal, Side }
+import ./protocol { Batch, Decree, Membership, Message, Note, Proposal, Side }
 import ./server { Disk, Input }
 
 // The membership that decides a slot.
 pub spec fn voters(log: [Decree], slot: Int) -> Membership {
   if 0 < slot <= log.size { log[slot - 1].membership } else { :both(:a) }
+}
+
+// How many entries the log says that it has before this slot.
+pub spec fn entry_count(log: [Decree], slot: Int) -> Int {
+  if 0 < slot <= log.size {
+    log[slot - 1].batch.after + log[slot - 1].batch.entries.size
+  } else {
+    0
+  }
 }
 
 // The log has these decrees, from this slot on.
@@ -18,14 +27,20 @@ pub spec fn note_in(input: Input) -> Note {
   if input is :message(:to_peer(_, _, note) | :from_device(_, _, note)) { note } else { :status }
 }
 
-pub spec fn is_server_move(side: Side, before: Disk, after: Disk, input: Input) -> Bool {
+pub spec fn is_server_move(
+  side: Side,
+  before: Disk,
+  after: Disk,
+  input: Input,
+  offer: Batch?,
+) -> Bool {
   is_told = input is :message(:to_peer(_, saved, _)) and after.peer_saved == saved
   (after.peer_saved == before.peer_saved or is_told)
     and (holds_on(before, after)
-      or proposes(side, before, after, note_in(input))
+      or proposes(side, before, after, note_in(input), offer)
       or votes(before, after, note_in(input))
       or learns(before, after, note_in(input))
-      or decides_alone(side, before, after))
+      or decides_alone(side, before, after, offer))
 }
 
 // A promise can only go up.
@@ -36,19 +51,22 @@ pub spec fn holds_on(before: Disk, after: Disk) -> Bool {
 }
 
 // Each ballot is used once, by its owner, while both servers are members.
-pub spec fn proposes(side: Side, before: Disk, after: Disk, note: Note) -> Bool {
+pub spec fn proposes(side: Side, before: Disk, after: Disk, note: Note, offer: Batch?) -> Bool {
   some(new) = after.proposal else return false
   membership = voters(before.log, before.log.size)
   if after.log != before.log or membership is :alone(_) { return false }
   if new.ballot != before.promised or after.promised != before.promised { return false }
   if before.proposal is some(own) and own.ballot >= new.ballot { return false }
   if new.ballot == 0 {
-    return membership == :both(side) and is_free_choice(side, after, new.decree)
+    return membership == :both(side) and is_free_choice(side, after, offer, new.decree)
   }
 
   :promise(slot, ballot, earlier) = note else return false
   if slot != before.log.size or ballot != new.ballot or not side.owns(ballot) { return false }
-  if before.proposal is none and earlier is none { return is_free_choice(side, after, new.decree) }
+  if before.proposal is none and earlier is none {
+    return is_free_choice(side, after, offer, new.decree)
+  }
+
   repeats_later(new.decree, before.proposal, earlier)
     or repeats_later(new.decree, earlier, before.proposal)
 }
@@ -58,10 +76,18 @@ spec fn repeats_later(decree: Decree, later: Proposal?, other: Proposal?) -> Boo
   repeated.decree == decree and if other is some(passed) { passed.ballot <= repeated.ballot }
 }
 
-// A server names its peer as a member only if the peer has said that it holds the whole log.
-pub spec fn is_free_choice(side: Side, disk: Disk, decree: Decree) -> Bool {
-  decree.membership == :alone(side)
-    or (decree.membership == :both(side) and disk.peer_saved >= disk.log.size)
+// A new decree carries on where the log ends. It names the peer as a member only if the peer has
+// said that it holds the whole log.
+spec fn is_free_choice(side: Side, disk: Disk, offer: Batch?, decree: Decree) -> Bool {
+  may_keep_peer = decree.membership == :both(side) and disk.peer_saved >= disk.log.size
+  (decree.membership == :alone(side) or may_keep_peer)
+    and decree.batch.after == entry_count(disk.log, disk.log.size)
+    and (decree.batch.entries.is_empty() or (offer is some(whole) and is_tail(decree.batch, whole)))
+}
+
+spec fn is_tail(tail: Batch, whole: Batch) -> Bool {
+  skipped = tail.after - whole.after
+  0 <= skipped <= whole.entries.size and tail.entries == whole.entries[skipped..]
 }
 
 spec fn opens_slot(after: Disk) -> Bool { after.promised == 0 and after.proposal is none }
@@ -81,11 +107,11 @@ pub spec fn learns(before: Disk, after: Disk, note: Note) -> Bool {
     and opens_slot(after)
 }
 
-pub spec fn decides_alone(side: Side, before: Disk, after: Disk) -> Bool {
+pub spec fn decides_alone(side: Side, before: Disk, after: Disk, offer: Batch?) -> Bool {
   some(decree) = after.log.last() else return false
   voters(before.log, before.log.size) == :alone(side)
     and after.log == before.log + [decree]
-    and is_free_choice(side, before, decree)
+    and is_free_choice(side, before, offer, decree)
     and opens_slot(after)
 }
 
@@ -100,7 +126,7 @@ pub spec fn server_may_send(side: Side, disk: Disk, message: Message) -> Bool {
         and (is_alone or released <= disk.peer_saved)
         and is_on_disk(disk, note)
     }
-    :receipt(_, _) => true
+    :receipt(_, count) => count == entry_count(disk.log, disk.log.size)
     :from_device(_, _, _) | :submit(_, _) => false
   }
 }

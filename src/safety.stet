@@ -1,8 +1,8 @@
 // Why the moves in moves.stet are safe: what's true of the whole cluster between any two of them.
 // None of this is in the built program.
 import ./device { Device }
-import ./moves { device_is_open, device_vote, voters }
-import ./protocol { Decree, Message, Note, Proposal, Side }
+import ./moves { device_is_open, device_vote, entry_count, voters }
+import ./protocol { Batch, Decree, Message, Note, Proposal, Side }
 import ./server { Disk, Input }
 
 part proofs/safety
@@ -17,7 +17,14 @@ pub data Win { bid: Bid, by_device: Bool }
 // What the proof remembers. A slot that a server decided alone has no win.
 pub spec data History { bids: List<Bid>, wins: List<Win?> }
 
-pub spec data World { a: Disk, b: Disk, device: Device, committed: List<Decree>, history: History }
+pub spec data World {
+  a: Disk,
+  b: Disk,
+  device: Device,
+  committed: List<Decree>,
+  written: List<Text>,  // the desk's entries
+  history: History,
+}
 
 pub spec fn World.disk(self, side: Side) -> Disk {
   if side is :a { @a } else { @b }
@@ -112,10 +119,25 @@ spec fn World.bid_is_sound(self, bid: Bid) -> Bool {
     and not @server_backs(bid.by, bid.slot, ballot - 1)
     and (@saved(bid.by) > bid.slot or is_remembered)
     and (not bid.proposal.decree.membership.has(peer) or @saved(peer) >= bid.slot)
+    and @comes_next(bid.slot, bid.proposal.decree.batch)
+}
+
+// The batch has the desk's entries that follow those in the slots before this one.
+spec fn World.comes_next(self, slot: Int, batch: Batch) -> Bool {
+  batch.after == entry_count(@committed, slot) and @was_written(batch)
+}
+
+pub spec fn World.was_written(self, offer: Batch?) -> Bool {
+  some(batch) = offer else return true
+  end = batch.after + batch.entries.size
+  end <= @written.size and batch.entries == @written[batch.after..end]
 }
 
 spec fn World.slot_is_sound(self, slot: Int) -> Bool {
-  if not (0 <= slot < @committed.size) { return false }
+  if not (0 <= slot < @committed.size and @comes_next(slot, @committed[slot].batch)) {
+    return false
+  }
+
   if voters(@committed, slot) is :alone(side) { return @saved(side) > slot and @win(slot) is none }
   some(Win { bid, by_device }) = @win(slot) else return false
   @history.bids.has(bid)
@@ -134,7 +156,8 @@ pub spec fn World.bears_out(self, message: Message) -> Bool {
     :to_peer(to, saved, note) => saved <= @saved(to.other()) and @server_said(to.other(), note)
     :to_device(from, released, note) => @is_released(released) and @server_said(from, note)
     :from_device(_, _, note) => @device_said(note)
-    :submit(_, _) | :receipt(_, _) => true
+    :submit(_, batch) => @was_written(batch)
+    :receipt(_, count) => count <= entry_count(@committed, @committed.size)
   }
 }
 
@@ -203,6 +226,7 @@ spec fn World.win_by(self, by: Side, note: Note, by_device: Bool) -> Win? {
 pub spec fn World.leads_to(self, next: World) -> Bool {
   @committed.is_prefix_of(next.committed)
     and next.committed.size <= @committed.size + 1
+    and @written.is_prefix_of(next.written)
     and @server_leads_to(next, :a)
     and @server_leads_to(next, :b)
     and (every bid in @history.bids { next.history.bids.has(bid) })
@@ -223,3 +247,5 @@ spec fn World.server_leads_to(self, next: World, side: Side) -> Bool {
     }
   }
 }
+
+pub spec fn entries_in(log: [Decree]) -> [Text] { log.flat_map(decree => decree.batch.entries) }

@@ -54,11 +54,16 @@ fn Server.released(self) -> Size {
   min(@disk.log.size, @disk.peer_saved)
 }
 
+pub spec fn Server.offer(self) -> Batch? { @memory.offer }
+
 pub fn Server.hears_peer(self) -> Bool { @memory.silence < patience_ticks }
 
 pub fn Server.react(edit self, input: Input) -> Message? {
   claim @side == old @side
-  claim moves.is_server_move(@side, old @disk, @disk, input)
+  claim moves.is_server_move(@side, old @disk, @disk, input, old @offer())
+  claim @offer() is none
+    or @offer() == old @offer()
+    or (input is :message(:submit(_, batch)) and @offer() == batch)
   claim if result is some(message) { moves.server_may_send(@side, @disk, message) }
 
   // The device is sent nothing but leave to forget, until 20 ticks pass with no word from the peer.
