@@ -95,10 +95,12 @@ pub fn Cluster.write(edit self, entry: Str) {
 
   spec before = @world()
   @desk.write(entry)
+
+  // The desk's list only grows at its end, so every batch that was cut from it still matches it.
   proof safety.writing(before, entry)
-  prove every _, sent in @wire { @world().bears_out(sent) } by {
-    safety.message_stays_true(before, @world(), sent)
-  }
+
+  // So do the batches in flight.
+  prove every _, sent in @wire { @world().bears_out(sent) }
 }
 
 pub fn Cluster.offer_entries(edit self, to: Side) {
