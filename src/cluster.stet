@@ -37,13 +37,21 @@ pub type Cluster {
     slot < max(@a.disk.log.size, @b.disk.log.size) or moves.device_vote(@device, slot) is not none
   }
 
-  // Every member has saved each slot that the device has forgotten.
+  // The device keeps a vote until it forgets the slot, and by then every member has saved that
+  // slot.
+  claim every method { keeps_votes(old @device, @device) }
   claim not @membership().has(:a) or @device.forgotten <= @a.disk.log.size
   claim not @membership().has(:b) or @device.forgotten <= @b.disk.log.size
 
   claim every method {
     earns_its_place(old self, self, :a) and earns_its_place(old self, self, :b)
   }
+
+spec fn keeps_votes(before: Device, after: Device) -> Bool {
+  every slot in after.forgotten..before.forgotten + 2 {
+    if moves.device_vote(before, slot) is some(decree) { moves.device_vote(after, slot) == decree }
+  }
+}
 
 // A server rejoins or takes the lead only if it holds all that was committed until then. While it's
 // out, only the other server adds to the log.

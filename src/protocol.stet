@@ -2,6 +2,7 @@
 //
 // The log is a row of slots. Each slot is decided by a run of Paxos of its own, among the members
 // that the slot before it names.
+import ./moves
 
 // One of the two main servers.
 pub table Side | label: Str {
@@ -10,6 +11,8 @@ pub table Side | label: Str {
 }
 
 pub fn Side.other(self) -> Side {
+  claim result != self
+
   if self is :a { :b } else { :a }
 }
 
@@ -18,12 +21,18 @@ pub fn Side.other(self) -> Side {
 pub type Membership = both(leader: Side) | alone(Side)
 
 pub fn Membership.leader(self) -> Side {
+  claim self == :both(result) or self == :alone(result)
+
   match self {
     :both(side) | :alone(side) => side
   }
 }
 
-pub fn Membership.has(self, side: Side) -> Bool { self != :alone(side.other()) }
+pub fn Membership.has(self, side: Side) -> Bool {
+  claim result == (self is :both(_) or self == :alone(side))
+
+  self != :alone(side.other())
+}
 
 pub const max_batch_entries = 4
 
@@ -37,6 +46,8 @@ pub data Decree { batch: Batch, membership: Membership }
 
 // Returns the membership that decides a slot, given the slots before it.
 pub fn membership_at(log: [Decree], slot: Size) -> Membership {
+  claim result == moves.voters(log, slot)
+
   if slot == 0 { :both(:a) } else { log[slot - 1].membership }
 }
 

@@ -70,11 +70,7 @@ pub fn Server.react(edit self, input: Input) -> Message? {
   claim if result is some(:to_device(_, _, note)) { note is :status or @memory.silence >= 20 }
   claim @memory.silence == match input {
     :message(:to_peer(_, _, _)) | :restart => 0
-    :duty(:keep_time) => if old @memory.silence < 20 {
-      old @memory.silence + 1
-    } else {
-      old @memory.silence
-    }
+    :duty(:keep_time) => max(old @memory.silence, min(old @memory.silence + 1, 20))
     else => old @memory.silence
   }
 
