@@ -8,6 +8,11 @@
   silent server counts until it has been voted out.
 - **What is it to "lead"?** To put new decisions in the log. A server that was removed while it was
   away doesn't know that yet, so it may still ask for votes. Nothing new can come of it.
+- **What is "the whole committed log" for a server that rejoins?** Every slot before the one that
+  lets it back in. It acts as a member once it has that slot too. If the other server dies before
+  telling it, the log waits for that server, which may have gone on alone.
+- **How is storage measured?** In votes, entries and bytes of entry text, each at its own peak. The
+  device keeps whole entries, not hashes, so that either server can recover them from it.
 
 ## Rules that must always hold
 1. The servers never disagree about the log, and what's committed is never changed or lost.
@@ -17,3 +22,20 @@
 5. A removed server can't rejoin or lead until it holds the whole committed log.
 6. The device's storage stays tiny, however long the log or the outage.
 7. The log keeps going when one machine fails, and recovers fully when all of them are back.
+
+## Other rules
+- A leads at first. The lead changes only when the leader is voted out, and isn't handed back.
+- A server that's alone needs nobody, not even the device. If it fails, the log waits for it.
+- Once a removal has been proposed, it may be committed even though the server is back. That server
+  then rejoins at once.
+- While a removed server is heard from but still behind, the leader commits at most one batch every
+  16 ticks, so that it can catch up.
+- An entry counts as committed once a quorum has voted for it, even if no server knows that yet.
+- The desk never crashes and its links can't be cut, but its messages can be lost, repeated or late.
+- A cut link or a stopped machine drops the messages that arrive meanwhile. Restarting a machine
+  that's running is a quick power cycle. Crashing a stopped one changes nothing.
+- `settle` gives up when no entry has got any further for 1,000 ticks plus 20 times the delay, and
+  the timeline says so. That isn't an error. Under very heavy loss, a long `wait` may get further.
+- `--seed` on `random` chooses the script, and on `run` it chooses the network's luck.
+- Machines' names can be in either case, and `%` is optional. An entry is trimmed and can't be empty,
+  and the report shows its control characters as U+FFFD.

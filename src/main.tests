@@ -57,3 +57,13 @@ test "a random script can be run, and depends only on its seed" with scenarios {
     expect run_command("run", input: made.stdout).stdout.contains("{count} committed, 0 waiting")
   })
 }
+
+const outage: [u8] = embed "../examples/outage.txt"
+const outage_report: [u8] = embed "../examples/outage.out"
+
+test "the README's example prints its report" with scenarios {
+  with_tool(() => {
+    expect run_command("run", input: outage.utf8_lossy())
+      == CommandResult { stdout: outage_report.utf8_lossy() }
+  })
+}
