@@ -15,14 +15,13 @@ pub type Simulation {
   cuts: Set<(Node, Node)> = Set(),  // each in both directions
 }
 
+fn Simulation.new(seed: u64) -> Simulation {
+  Simulation { cluster: Cluster.new(), journal: Journal.new(), network: Network.new(seed) }
+}
+
 // Takes each step, and then lets the cluster settle.
 pub fn Simulation.play(seed: u64, steps: [Step]) -> Simulation {
-  var simulation = Simulation {
-    cluster: Cluster.new(),
-    journal: Journal.new(),
-    network: Network.new(seed),
-  }
-
+  var simulation = Simulation.new(seed)
   for step in steps { simulation.apply(step) }
   simulation.settle()
   simulation

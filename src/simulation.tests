@@ -68,3 +68,114 @@ test "the device's peak is one batch and one removal, however much is logged" (s
   expect simulation.journal.peak == Storage { votes: 2, entries: 4, text_bytes: 16 }
   expect simulation.journal.storage == Storage {}
 }
+
+// The tests above show that the log survives each failure. These show that the failure happens.
+
+test "the log moves just when a quorum can talk, whichever machines and links have failed" {
+  (is_a_up, is_b_up, is_device_up) = (each(true, false), each(true, false), each(true, false))
+  (a_to_b, a_to_device, b_to_device) = (each(true, false), each(true, false), each(true, false))
+  is_reversed = each(true, false)
+  var steps = List<Step>()
+  for (node, is_up) in [(a, is_a_up), (b, is_b_up), (Node.device, is_device_up)] {
+    if not is_up { steps.push(:crash(node)) }
+  }
+
+  links = [(a, b, a_to_b), (a, Node.device, a_to_device), (b, Node.device, b_to_device)]
+  for (one, other, is_whole) in links {
+    if not is_whole {
+      steps.push(if is_reversed { :cut(other, one) } else { :cut(one, other) })
+    }
+  }
+
+  servers_talk = is_a_up and is_b_up and a_to_b
+  device_is_reached = is_device_up and ((is_a_up and a_to_device) or (is_b_up and b_to_device))
+  simulation = Simulation.play(1, steps + [:log("pump")])
+  expect (simulation.logged() == ["pump"]) == (servers_talk or device_is_reached)
+  expect (simulation.journal.device_messages > 0) == (device_is_reached and not servers_talk)
+}
+
+// Like `play`, but stops at the last step, without settling.
+fn after(seed: u64, steps: [Step]) -> Simulation {
+  var simulation = Simulation.new(seed)
+  for step in steps { simulation.apply(step) }
+  simulation
+}
+
+test "a link is cut in both directions, and drops what was on its way" (seed: u64) {
+  cut: Step = each(Step.cut(a, b), :cut(b, a))
+  simulation = after(seed, [:wait(10), cut, :wait(19)])
+  expect not simulation.cluster.a.hears_peer() and not simulation.cluster.b.hears_peer()
+}
+
+test "the device's answer is dropped if its link is cut meanwhile" {
+  // B asks at tick 20, and the device answers at tick 21. With that answer, B would propose.
+  asked: List<Step> = [:delay(1), :crash(a), :wait(21)]
+  expect after(1, asked + [:wait(1)]).cluster.b.disk.proposal is not none
+  cut: Step = each(Step.cut(b, :device), :cut(:device, b))
+  expect after(1, asked + [cut, :wait(100)]).cluster.b.disk.proposal is none
+}
+
+test "healing a link mends that link alone" {
+  all_cut: List<Step> = [:cut(a, b), :cut(a, :device), :cut(b, :device), :log("pump"), :settle]
+  survivor = each(Side.all)
+  simulation = Simulation.play(1, all_cut + [:heal(:device, :server(survivor))])
+  expect simulation.logged() == ["pump"] and simulation.cluster.membership() == :alone(survivor)
+}
+
+test "a stopped machine hears nothing and does nothing" (seed: u64) {
+  node = each(a, b, Node.device)
+  var simulation = after(seed, [:cut(a, b), :log("pump"), :wait(22), :heal(a, b), :crash(node)])
+  before = copy simulation.cluster
+  for step in [Step.log("valve"), :wait(5), :cut(a, b), :wait(100)] { simulation.apply(step) }
+  match node {
+    :server(side) => expect simulation.cluster.server(side) == before.server(side)
+    else => expect simulation.cluster.device == before.device
+  }
+}
+
+// Returns how many ticks each of the first 1,000 messages spent on the wire, or 0 if it was lost.
+fn times_on_wire(weather: [Step]) -> List<Int> {
+  var simulation = after(1, weather), times = List.filled(1000, 0)
+  for _ in 0..700 {
+    simulation.tick()
+    for id, _ in simulation.cluster.wire {
+      if id < times.size { times[id] += 1 }
+    }
+  }
+
+  expect simulation.cluster.sent_count >= times.size
+  times
+}
+
+test "loss drops its share of the messages, until it's lifted" {
+  times = times_on_wire([:delay(1), :loss(30)])
+  expect 250 < times.count(ticks => ticks == 0) < 350 and times.max() == 1
+  expect times_on_wire([:loss(100)]).max() == 0
+  expect times_on_wire([:loss(100), :loss(0)]).min() == 1
+}
+
+test "loss reaches the desk's messages too" {
+  start: List<Step> = [:crash(b), :settle]
+  expect Simulation.play(1, start + [:log("pump")]).logged() == ["pump"]
+  expect Simulation.play(1, start + [:loss(100), :log("pump")]).logged().is_empty()
+}
+
+test "duplicates repeats its share of the messages, until it's lifted" {
+  // With a delay of 1, only a message that has a second copy stays for a second tick.
+  times = times_on_wire([:delay(1), :duplicates(30)])
+  expect 250 < times.count(ticks => ticks == 2) < 350 and times.min() == 1
+  expect times_on_wire([:delay(1), :duplicates(100), :duplicates(0)]).max() == 1
+}
+
+test "both copies of a repeated message are delivered" {
+  // B's first request to the device leaves at tick 20, and its next no sooner than tick 22.
+  steps: List<Step> = [:delay(1), :crash(a), :wait(22)]
+  expect after(1, steps).journal.device_messages == 1
+  expect after(1, [Step.duplicates(100)] + steps).journal.device_messages == 2
+}
+
+test "a message takes any time from one tick up to the delay" {
+  limit = each(1, 2, 4, 19, 60)
+  times = times_on_wire([:delay(u32(limit))])
+  expect Set.of(times) == Set.of(List.filled_by(limit, index => index + 1))
+}
