@@ -115,7 +115,11 @@ pub fn Cluster.offer_entries(edit self, to: Side) {
   if @desk.offer() is some(batch) { @send(:submit(to, batch)) }
 }
 
-pub fn Cluster.restart(edit self, side: Side) { @step_server(side, :restart) }
+pub fn Cluster.restart(edit self, side: Side) {
+  claim @server(side).is_fresh() and @server(side).disk == (old self).server(side).disk
+
+  @step_server(side, :restart)
+}
 
 pub fn Cluster.perform(edit self, side: Side, duty: Duty) { @step_server(side, :duty(duty)) }
 
@@ -137,6 +141,9 @@ pub fn Cluster.discard(edit self, id: Size) { _ = @wire.swap_remove(id) }
 
 fn Cluster.step_server(edit self, side: Side, input: Input) {
   proved require @world().may_give(side, input)
+  claim if input is :restart {
+    @server(side).is_fresh() and @server(side).disk == (old self).server(side).disk
+  }
 
   spec before = @world()
   edit server = if side is :a { @a } else { @b }

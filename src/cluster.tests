@@ -48,6 +48,17 @@ test "an entry isn't committed on the leader's vote alone" {
   expect entries(cluster.committed) == ["pump"]
 }
 
+test "a restarted server has forgotten the entries that it was offered" {
+  is_restarted = each(true, false)
+  var cluster = Cluster.new()
+  cluster.write("pump")
+  cluster.offer_entries(:a)
+  cluster.deliver(0)
+  if is_restarted { cluster.restart(:a) }
+  cluster.run(100, Side.all, message => message is not :submit(_, _))
+  expect cluster.committed.is_empty() == is_restarted
+}
+
 test "an entry whose receipt is lost is logged once" {
   var cluster = Cluster.new()
   cluster.write("pump")

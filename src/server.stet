@@ -56,6 +56,9 @@ fn Server.released(self) -> Size {
 
 pub spec fn Server.offer(self) -> Batch? { @memory.offer }
 
+// The server remembers nothing but what's on its disk.
+pub spec fn Server.is_fresh(self) -> Bool { @memory == Memory {} }
+
 pub fn Server.hears_peer(self) -> Bool { @memory.silence < patience_ticks }
 
 pub fn Server.react(edit self, input: Input) -> Message? {
@@ -65,6 +68,7 @@ pub fn Server.react(edit self, input: Input) -> Message? {
     or @offer() == old @offer()
     or (input is :message(:submit(_, batch)) and @offer() == batch)
   claim if result is some(message) { moves.server_may_send(@side, @disk, message) }
+  claim if input is :restart { @is_fresh() and @disk == old @disk and result is none }
 
   // The device is sent nothing but leave to forget, until 20 ticks pass with no word from the peer.
   claim if result is some(:to_device(_, _, note)) { note is :status or @memory.silence >= 20 }

@@ -28,6 +28,12 @@ pub fn Simulation.play(seed: u64, steps: [Step]) -> Simulation {
 }
 
 fn Simulation.apply(edit self, step: Step) {
+  // A restarted server keeps its disk, and nothing else.
+  claim if step is :restart(:server(side)) {
+    @cluster.server(side).is_fresh()
+      and @cluster.server(side).disk == (old @cluster).server(side).disk
+  }
+
   if step is not (:log(_) | :wait(_) | :settle) { @journal.note(@now, :fault(step)) }
   match step {
     :log(entry) => @cluster.write(entry)

@@ -179,3 +179,21 @@ test "a message takes any time from one tick up to the delay" {
   times = times_on_wire([:delay(u32(limit))])
   expect Set.of(times) == Set.of(List.filled_by(limit, index => index + 1))
 }
+
+test "a restart keeps a server's disk and wipes its memory, whether or not it had stopped" {
+  (side, had_stopped) = (each(Side.all), each(true, false))
+
+  // By then it has saved an entry, lost its peer, and been offered an entry that it can't commit.
+  var simulation = after(1, [:log("pump"), :settle, :crash(:device), :cut(a, b), :log("valve")])
+  simulation.apply(:wait(50))
+  before = copy simulation.cluster.server(side)
+  expect before.disk.entry_count() == 1 and not before.hears_peer()
+
+  if had_stopped { simulation.apply(:crash(:server(side))) }
+  simulation.apply(:restart(:server(side)))
+  expect simulation.cluster.server(side).disk == before.disk
+  simulation.apply(:wait(19))
+  expect simulation.cluster.server(side).hears_peer()
+  simulation.apply(:wait(1))
+  expect not simulation.cluster.server(side).hears_peer()
+}
