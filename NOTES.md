@@ -20,7 +20,8 @@
 3. The device is sent no entries while both servers are responsive.
 4. The device forgets a vote only after the remaining servers have saved the outcome.
 5. A removed server can't rejoin or lead until it holds the whole committed log.
-6. The device's storage stays tiny, however long the log or the outage.
+6. The device's storage stays tiny: two votes and four entries at most, however long the log or the
+   outage.
 7. The log keeps going when one machine fails, and recovers fully when all of them are back.
 
 ## Other rules

@@ -46,7 +46,7 @@ quorum. No member is ever more than a slot behind, so the device needs room for 
 - src/server.stet, src/device.stet and src/desk.stet are the rules that each node follows.
 - src/cluster.stet joins the nodes, and has the claims about all of them together.
 - src/network.stet and src/simulation.stet add time and failures.
-- src/moves.stet, src/safety.stet and src/proofs/ are the proof.
+- src/moves.stet, src/safety.stet, src/storage.stet and src/proofs/ are the proof.
 
 ## What's proved
 These hold for any order of events, with messages lost, repeated or late, and any crashes. The model
@@ -62,12 +62,12 @@ message.
 - The device forgets a vote only after every server in the committed membership has saved that slot.
 - A server rejoins or takes the lead only if it holds all that was committed until then. While it's
   out, only the other server adds to the log.
-
-The device's type has room for two votes, so it can't hold more.
+- The device holds at most two votes, with at most four entries between them. An entry can be any
+  length, so that doesn't limit its bytes.
 
 ## What's only tested
 - That anything gets done: the log keeps going after one failure, a returning server rejoins, the
   device is emptied, and everything recovers once all is mended. The tests use hand-made failures,
   random scripts and an adversary that orders every event.
-- That the device holds at most four entries, and gets no message at all while nothing fails.
+- That the device gets no message at all while nothing fails.
 - The simulated network, the script reader and the report, including its storage figures.

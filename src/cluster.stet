@@ -6,6 +6,7 @@ import ./moves
 import ./protocol { Decree, Membership, Message, Note, Side }
 import ./safety { History, World }
 import ./server { Duty, Input, Server }
+import ./storage
 
 pub type Cluster {
   pub readonly a: Server,
@@ -24,6 +25,9 @@ pub type Cluster {
   claim @world().was_written(@a.offer()) and @world().was_written(@b.offer())
   claim @desk.confirmed <= moves.entry_count(@committed, @committed.size)
   claim every _, message in @wire { @world().bears_out(message) }
+  claim storage.knows_peer_is_level(@a.disk) and storage.knows_peer_is_level(@b.disk)
+  claim every _, message in @wire { storage.spares_device(message) }
+  claim storage.entries_in(@device.cells[1]) == 0
 
   // The servers and the device never disagree about a slot.
   claim @a.disk.log.is_prefix_of(@committed) and @b.disk.log.is_prefix_of(@committed)
@@ -46,6 +50,9 @@ pub type Cluster {
   claim every method {
     earns_its_place(old self, self, :a) and earns_its_place(old self, self, :b)
   }
+
+  // The device never holds more than four entries.
+  claim storage.entries_held(@device) <= 4
 
 spec fn keeps_votes(before: Device, after: Device) -> Bool {
   every slot in after.forgotten..before.forgotten + 2 {
@@ -141,6 +148,7 @@ pub fn Cluster.discard(edit self, id: Size) { _ = @wire.swap_remove(id) }
 
 fn Cluster.step_server(edit self, side: Side, input: Input) {
   proved require @world().may_give(side, input)
+  proved require if input is :message(message) { storage.spares_device(message) }
   claim if input is :restart {
     @server(side).is_fresh() and @server(side).disk == (old self).server(side).disk
   }
@@ -168,6 +176,7 @@ fn Cluster.step_server(edit self, side: Side, input: Input) {
 
 fn Cluster.step_device(edit self, from: Side, released: Size, note: Note) {
   proved require @world().bears_out(:to_device(from, released, note))
+  proved require storage.clears_the_way(released, note)
 
   spec before = @world()
   answer = @device.receive(released, note)
@@ -186,7 +195,7 @@ fn Cluster.step_device(edit self, from: Side, released: Size, note: Note) {
 }
 
 fn Cluster.send(edit self, take message: Message) {
-  proved require @world().bears_out(message)
+  proved require @world().bears_out(message) and storage.spares_device(message)
 
   @wire[@sent_count] = message
   @sent_count += 1

@@ -1,6 +1,7 @@
 // The auxiliary voter. It never speaks first, has no clock, and saves its state before it answers.
 import ./moves
 import ./protocol { Ballot, Decree, Note }
+import ./storage
 
 // One slot for the entries that a failure left unfinished, and one for the smaller membership.
 pub const capacity = 2
@@ -22,6 +23,9 @@ pub fn Device.new() -> Device { Device {} }
 pub fn Device.receive(edit self, released: Size, note: Note) -> Note {
   claim moves.is_device_move(old self, self, released, note)
   claim moves.device_may_send(self, result)
+  claim if storage.entries_in((old @cells)[1]) == 0 and storage.clears_the_way(released, note) {
+    storage.entries_in(@cells[1]) == 0
+  }
 
   @forget_below(released)
   (:prepare(slot, _) | :accept(slot, _)) = note else return :status

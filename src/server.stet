@@ -4,6 +4,7 @@
 // disk is saved before that message leaves.
 import ./moves
 import ./protocol { Ballot, Batch, Decree, Membership, Message, Note, Proposal, Side }
+import ./storage
 
 // A peer that has been silent for this long is unresponsive.
 pub const patience_ticks = 20
@@ -76,6 +77,13 @@ pub fn Server.react(edit self, input: Input) -> Message? {
     :message(:to_peer(_, _, _)) | :restart => 0
     :duty(:keep_time) => max(old @memory.silence, min(old @memory.silence + 1, 20))
     else => old @memory.silence
+  }
+
+  // It never asks the device to hold a second batch.
+  claim if storage.knows_peer_is_level(old @disk)
+      and (if input is :message(heard) { storage.spares_device(heard) }) {
+    storage.knows_peer_is_level(@disk)
+      and (if result is some(message) { storage.spares_device(message) })
   }
 
   match input {
