@@ -3,6 +3,7 @@ import ./cluster { Cluster }
 import ./device { Device }
 import ./protocol { Membership, Message, Side }
 import ./script { Step }
+import ./storage
 
 pub type Event =
   | fault(Step)
@@ -14,6 +15,16 @@ pub type Event =
 
 // What the device holds, besides a few numbers for each of its two slots.
 pub data Storage { votes: Size = 0, entries: Size = 0, text_bytes: Size = 0 }
+
+pub spec fn Storage.measures(self, device: Device) -> Bool {
+  @votes == storage.votes_held(device)
+    and @entries == storage.entries_held(device)
+    and @text_bytes == storage.bytes_held(device)
+}
+
+pub spec fn Storage.covers(self, other: Storage) -> Bool {
+  @votes >= other.votes and @entries >= other.entries and @text_bytes >= other.text_bytes
+}
 
 pub type Journal {
   pub readonly events: List<(Size, Event)> = [],  // each with its tick
@@ -56,6 +67,11 @@ pub fn Journal.watch_servers(edit self, now: Size, cluster: Cluster) {
 
 // To miss no peak, this has to be called after every message that the device gets.
 pub fn Journal.watch_device(edit self, now: Size, device: Device) {
+  claim @storage.measures(device)
+  claim @peak.votes == max(old @peak.votes, @storage.votes)
+  claim @peak.entries == max(old @peak.entries, @storage.entries)
+  claim @peak.text_bytes == max(old @peak.text_bytes, @storage.text_bytes)
+
   for slot in copy @voted_slots {
     if device.vote(slot) is none { @note(now, :device_forgot(slot)) }
   }

@@ -32,9 +32,57 @@ test "the report shows the log, the memberships and what's still waiting" with s
   })
 }
 
+test "the report shows a vote that's stranded on a stopped device" with scenarios {
+  input = "delay 1\ncrash B\nlog pump\nwait 27\ncrash device\nlog valve\n"
+  with_tool(() => {
+    expect run_command("run", input: input) == CommandResult {
+      stdout: """
+        Timeline: 1,049 ticks
+             0  > delay 1
+             0  > crash B
+            20  A finds B unresponsive
+            27  the device votes in slot 0, for entry 1
+            27  > crash device
+          1049  gave up waiting for the cluster to settle
+
+        Log: 1 committed, 1 waiting
+          1. [slot 0] pump
+          waiting: valve
+
+        Memberships
+          from slot 0: A and B, led by A
+
+        Servers
+          A: up, leader, holds 1 of 1 slot
+          B: down, follower, holds 0 of 1 slot
+
+        Device: down
+          received: 1 message, carrying 1 entry
+          peak storage: 1 vote, 1 entry, 4 bytes of text
+          storage now: 1 vote, 1 entry, 4 bytes of text
+
+        """,
+    }
+  })
+}
+
+test "votes, entries and bytes are each reported at their own peak" with scenarios {
+  outages = ["log a\nlog b\nlog c", "log café closed", "log d"]
+  input = outages.map(entries => "crash B\n{entries}\nsettle\nrestart B\nsettle\n").join("")
+  with_tool(() => {
+    expect run_command("run", input: input).stdout.ends_with("""
+        peak storage: 2 votes, 3 entries, 12 bytes of text
+        storage now: 0 votes, 0 entries, 0 bytes of text
+
+      """)
+  })
+}
+
 test "an entry can't send control characters to the terminal" with scenarios {
   with_tool(() => {
     expect run_command("run", input: "log a\u{1b}[2Jb").stdout.contains("a\u{fffd}[2Jb")
+    waiting = run_command("run", input: "loss 100\nlog a\u{1b}[2Jb")
+    expect waiting.stdout.contains("waiting: a\u{fffd}[2Jb")
   })
 }
 

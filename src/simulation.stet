@@ -14,6 +14,10 @@ pub type Simulation {
   down: Set<Node> = Set(),
   cuts: Set<(Node, Node)> = Set(),  // each in both directions
 }
+  // The journal misses nothing that the device stores, even between two messages of one tick.
+  claim @journal.storage.measures(@cluster.device) and @journal.peak.covers(@journal.storage)
+  claim every method { @journal.peak.covers(old @journal.peak) }
+  claim @journal.peak.votes <= 2 and @journal.peak.entries <= 4
 
 fn Simulation.new(seed: u64) -> Simulation {
   Simulation { cluster: Cluster.new(), journal: Journal.new(), network: Network.new(seed) }

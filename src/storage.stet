@@ -15,6 +15,19 @@ pub spec fn entries_held(device: Device) -> Int {
   entries_in(device.cells[0]) + entries_in(device.cells[1])
 }
 
+pub spec fn votes_held(device: Device) -> Int {
+  (if device.cells[0] is :voted(_) { 1 } else { 0 })
+    + (if device.cells[1] is :voted(_) { 1 } else { 0 })
+}
+
+pub spec fn bytes_in(cell: Cell) -> Int {
+  if cell is :voted(decree) { decree.batch.entries.sum(entry => entry.size) } else { 0 }
+}
+
+pub spec fn bytes_held(device: Device) -> Int {
+  bytes_in(device.cells[0]) + bytes_in(device.cells[1])
+}
+
 // A request to vote for entries releases every slot before theirs.
 pub spec fn clears_the_way(released: Size, note: Note) -> Bool {
   if note is :accept(slot, proposal) {
