@@ -1,4 +1,7 @@
+import ./device { Device }
 import ./journal { Storage }
+import ./network { Percent }
+import ./storm
 
 const a: Node = :server(:a)
 const b: Node = :server(:b)
@@ -60,6 +63,99 @@ test "entries get through a bad network" (seed: u64) {
 test "the device gets no message at all while nothing fails" (seed: u64, count: u8) {
   simulation = Simulation.play(seed, List.filled(count, Step.log("pump")) + [:wait(200)])
   expect simulation.logged().size == count and simulation.journal.device_messages == 0
+}
+
+// Everything that a script can do while both servers still hear each other in good time.
+type Nuisance =
+  | log
+  | wait(u8)
+  | settle
+  | duplicates(Percent)
+  | delay(ShortDelay)
+  | crash_device
+  | restart_device
+  | cut_device(Side)
+  | heal_device(Side)
+  | power_cycle(Side)
+
+type ShortDelay = u32 where 1 <= it <= 19
+
+fn Nuisance.step(self) -> Step {
+  match self {
+    :log => :log("pump")
+    :wait(ticks) => :wait(ticks)
+    :settle => :settle
+    :duplicates(percent) => :duplicates(percent)
+    :delay(ticks) => :delay(ticks)
+    :crash_device => :crash(:device)
+    :restart_device => :restart(:device)
+    :cut_device(side) => :cut(:server(side), :device)
+    :heal_device(side) => :heal(:device, :server(side))
+    :power_cycle(side) => :restart(:server(side))
+  }
+}
+
+// Also looks at the wire, since a message to a stopped device is never counted as received.
+fn Simulation.run_without_device(edit self, ticks: Int) {
+  for _ in 0..ticks {
+    @tick()
+    expect not @cluster.wire.any((_, message) => message is :to_device(_, _, _))
+  }
+}
+
+test "no nuisance wakes the device or holds the log up" (seed: u64, nuisances: List<Nuisance>) {
+  var simulation = Simulation.new(seed)
+  for nuisance in nuisances {
+    match nuisance.step() {
+      :wait(ticks) => simulation.run_without_device(ticks)
+      step => simulation.apply(step)
+    }
+  }
+
+  simulation.run_without_device(50)
+  simulation.settle()
+  expect simulation.logged().size == nuisances.count(nuisance => nuisance is :log)
+  expect simulation.journal.device_messages == 0 and simulation.cluster.device == Device.new()
+  expect simulation.cluster.committed.all(decree => decree.membership == :both(:a))
+}
+
+test "a device that's away, or a bad link to it, wakes nothing when it's mended" (seed: u64) {
+  (failure, repair): (Step, Step) = each(
+    (Step.crash(:device), Step.restart(:device)),
+    (Step.cut(a, :device), Step.heal(a, :device)),
+    (Step.cut(b, :device), Step.heal(b, :device)),
+    (Step.duplicates(100), Step.duplicates(0)),
+  )
+
+  var simulation = Simulation.new(seed)
+  for step in [Step.log("pump"), failure, :log("valve"), repair, :log("crane")] {
+    simulation.apply(step)
+    simulation.run_without_device(60)
+  }
+
+  expect simulation.logged() == ["pump", "valve", "crane"]
+}
+
+test "a long enough delay makes a running server unresponsive" {
+  expect Simulation.play(1, [:delay(1000), :wait(500)]).journal.device_messages > 0
+}
+
+test "the device goes back to sleep once a failure is over" (drawn: u64) {
+  seed = each(drawn, 2309)  // That one leaves the device asked about the open slot.
+  var simulation = Simulation.play(seed, storm.make(seed, 5) + [:wait(200)])
+  for _ in 0..9 { simulation.apply(:log("pump")) }
+
+  // If the device was asked about the open slot, it's still told to forget that, once it's decided.
+  for _ in 0..50 {
+    simulation.tick()
+    expect simulation.cluster.wire.all((_, message) => {
+      if message is :to_device(_, _, note) { note is :status } else { true }
+    })
+  }
+
+  for _ in 0..9 { simulation.apply(:log("valve")) }
+  simulation.run_without_device(100)
+  expect simulation.is_at_rest()
 }
 
 test "the device's peak is one batch and one removal, however much is logged" (seed: u64) {
