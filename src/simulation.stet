@@ -38,6 +38,24 @@ fn Simulation.apply(edit self, step: Step) {
       and @cluster.server(side).disk == (old @cluster).server(side).disk
   }
 
+  // Each failure starts with its own step, and lasts until the step that ends it.
+  claim every node: Node {
+    @down.has(node) == (step == :crash(node) or ((old @down).has(node) and step != :restart(node)))
+  }
+
+  claim every one: Node {
+    every other: Node {
+      is_cut = step == :cut(one, other) or step == :cut(other, one)
+      is_healed = step == :heal(one, other) or step == :heal(other, one)
+      @cuts.has((one, other)) == (is_cut or ((old @cuts).has((one, other)) and not is_healed))
+    }
+  }
+
+  claim @network.loss == if step is :loss(percent) { percent } else { old @network.loss }
+  claim @network.duplicates
+    == if step is :duplicates(percent) { percent } else { old @network.duplicates }
+  claim @network.max_delay == if step is :delay(ticks) { ticks } else { old @network.max_delay }
+
   if step is not (:log(_) | :wait(_) | :settle) { @journal.note(@now, :fault(step)) }
   match step {
     :log(entry) => @cluster.write(entry)
@@ -59,21 +77,36 @@ fn Simulation.apply(edit self, step: Step) {
 pub fn Simulation.is_up(self, node: Node) -> Bool { not @down.has(node) }
 
 fn Simulation.tick(edit self) {
+  // Nothing reaches a stopped machine, or crosses a cut link.
+  claim before Cluster.deliver(cluster, id) {
+    (from, to) = cluster.wire[id].ends()
+    not (old @down).has(to) and not (old @cuts).has((from, to))
+  }
+
   @now += 1
   first_id = @cluster.sent_count
+  @take_arrivals()
+  for side in Side.all { @give_turn(side) }
+  @journal.watch_servers(@now, @cluster)
+  @dispatch(first_id)
+}
+
+fn Simulation.take_arrivals(edit self) {
   while @network.next_arrival(@now) is some(arrival) {
     (from, to) = @cluster.wire[arrival.id].ends()
     if @is_up(to) and not @cuts.has((from, to)) { @deliver(arrival.id) }
     if arrival.is_last { @cluster.discard(arrival.id) }
   }
+}
 
-  for side in Side.all {
-    @cluster.offer_entries(side)
-    if not @is_up(:server(side)) { continue }
-    for duty in Duty.all { @cluster.perform(side, duty) }
-  }
+fn Simulation.give_turn(edit self, side: Side) {
+  @cluster.offer_entries(side)
+  if not @is_up(:server(side)) { return }
+  for duty in Duty.all { @cluster.perform(side, duty) }
+}
 
-  @journal.watch_servers(@now, @cluster)
+// Hands the network the messages that were sent in this tick.
+fn Simulation.dispatch(edit self, first_id: Size) {
   for id in first_id..@cluster.sent_count {
     if not @network.carry(id, @now) { @cluster.discard(id) }
   }
