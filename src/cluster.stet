@@ -28,6 +28,7 @@ pub type Cluster {
   claim storage.knows_peer_is_level(@a.disk) and storage.knows_peer_is_level(@b.disk)
   claim every _, message in @wire { storage.spares_device(message) }
   claim storage.entries_in(@device.cells[1]) == 0
+  claim every id, _ in @wire { id < @sent_count }
 
   // The servers and the device never disagree about a slot.
   claim @a.disk.log.is_prefix_of(@committed) and @b.disk.log.is_prefix_of(@committed)
@@ -82,6 +83,29 @@ spec fn Cluster.world(self) -> World {
     written: @desk.entries,
     history: @history,
   }
+}
+
+pub spec fn Cluster.silence(self, side: Side) -> Int {
+  if side is :a { @a.silence() } else { @b.silence() }
+}
+
+// The device has never been asked anything, and neither server is about to ask it.
+pub spec fn Cluster.leaves_device_alone(self) -> Bool {
+  @a.disk.device_asked == 0
+    and @b.disk.device_asked == 0
+    and @silence(:a) < 20
+    and @silence(:b) < 20
+    and @device == Device.new()
+    and every _, message in @wire { message is not :to_device(_, _, _) }
+}
+
+// This message is on its way to the server, from its peer.
+pub spec fn Cluster.is_word_for(self, side: Side, id: Int) -> Bool {
+  0 <= id < @sent_count and @wire.get(id) is some(:to_peer(to, _, _)) and to == side
+}
+
+pub spec fn Cluster.keeps_wire_of(self, before: Cluster) -> Bool {
+  @sent_count >= before.sent_count and every id, message in before.wire { @wire.get(id) == message }
 }
 
 // The log has the desk's entries in the order that they were written, with none skipped or
@@ -152,6 +176,17 @@ fn Cluster.step_server(edit self, side: Side, input: Input) {
   claim if input is :restart {
     @server(side).is_fresh() and @server(side).disk == (old self).server(side).disk
   }
+
+  claim @keeps_wire_of(old self) and @device == old @device
+  claim @silence(side.other()) == old @silence(side.other())
+  claim @silence(side) == match input {
+    :message(:to_peer(_, _, _)) | :restart => 0
+    :duty(:keep_time) => max(old @silence(side), min(old @silence(side) + 1, 20))
+    else => old @silence(side)
+  }
+
+  claim if old @leaves_device_alone() and @silence(side) < 20 { @leaves_device_alone() }
+  claim if input is :duty(:update_peer) { @is_word_for(side.other(), old @sent_count) }
 
   spec before = @world()
   edit server = if side is :a { @a } else { @b }

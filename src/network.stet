@@ -16,11 +16,21 @@ pub type Network {
   rng: random.Rng,
   arrivals: Heap<Arrival> = Heap(),
 }
+  claim is_heap(@arrivals.items(), is_sooner)
+
+pub spec fn Network.pending(self) -> [Arrival] { @arrivals.items() }
 
 pub fn Network.new(seed: u64) -> Network { Network { rng: random.new(seed) } }
 
 // Schedules a message, and returns false if it's lost.
 pub fn Network.carry(edit self, id: Size, now: Size) -> Bool {
+  claim if @loss == 0 { result }
+  claim if result {
+    any arrival in @pending() { arrival.id == id and arrival.tick <= now + @max_delay }
+  }
+
+  claim every arrival in old @pending() { @pending().has(arrival) }
+
   if @happens(@loss) { return false }
   var tick = now + @delay()
   if @happens(@duplicates) {
@@ -33,6 +43,12 @@ pub fn Network.carry(edit self, id: Size, now: Size) -> Bool {
 }
 
 pub fn Network.next_arrival(edit self, now: Size) -> Arrival? {
+  claim if result is none {
+    every arrival in @pending() { arrival.tick > now }
+  }
+
+  claim every arrival in old @pending() { result == arrival or @pending().has(arrival) }
+
   if (try @arrivals.peek()).tick > now { return none }
   @arrivals.pop(is_sooner)
 }

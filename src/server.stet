@@ -57,6 +57,8 @@ fn Server.released(self) -> Size {
 
 pub spec fn Server.offer(self) -> Batch? { @memory.offer }
 
+pub spec fn Server.silence(self) -> Int { @memory.silence }
+
 // The server remembers nothing but what's on its disk.
 pub spec fn Server.is_fresh(self) -> Bool { @memory == Memory {} }
 
@@ -78,6 +80,13 @@ pub fn Server.react(edit self, input: Input) -> Message? {
     :duty(:keep_time) => max(old @memory.silence, min(old @memory.silence + 1, 20))
     else => old @memory.silence
   }
+
+  // Until it has first lost its peer, it sends the device nothing at all.
+  claim if old @disk.device_asked == 0 and @memory.silence < 20 {
+    @disk.device_asked == 0 and result is not some(:to_device(_, _, _))
+  }
+
+  claim if input is :duty(:update_peer) { result is some(:to_peer(to, _, _)) and to != @side }
 
   // It never asks the device to hold a second batch.
   claim if storage.knows_peer_is_level(old @disk)

@@ -6,6 +6,8 @@ import ./protocol { Node, Side }
 import ./script { Step }
 import ./server { Duty }
 
+part proofs/calm
+
 pub type Simulation {
   pub readonly cluster: Cluster,
   pub readonly now: Size = 0,
@@ -23,10 +25,33 @@ fn Simulation.new(seed: u64) -> Simulation {
   Simulation { cluster: Cluster.new(), journal: Journal.new(), network: Network.new(seed) }
 }
 
+// The step leaves both servers up and their link whole, with no loss and no delay of 20 or more.
+pub spec fn is_harmless(step: Step) -> Bool {
+  match step {
+    :crash(node) => node is not :server(_)
+    :cut(one, other) => one is not :server(_) or other is not :server(_)
+    :loss(percent) => percent == 0
+    :delay(ticks) => ticks < 20
+    :log(_) | :restart(_) | :heal(_, _) | :duplicates(_) | :wait(_) | :settle => true
+  }
+}
+
 // Takes each step, and then lets the cluster settle.
 pub fn Simulation.play(seed: u64, steps: [Step]) -> Simulation {
+  // If every step is harmless, the device is never woken.
+  claim if every step in steps { is_harmless(step) } {
+    result.journal.device_messages == 0 and result.cluster.leaves_device_alone()
+  }
+
   var simulation = Simulation.new(seed)
-  for step in steps { simulation.apply(step) }
+  for index, step in steps {
+    invariant if every done in steps[..index] { is_harmless(done) } {
+      simulation.is_calm(simulation.now)
+    }
+
+    simulation.apply(step)
+  }
+
   simulation.settle()
   simulation
 }
@@ -56,6 +81,8 @@ fn Simulation.apply(edit self, step: Step) {
     == if step is :duplicates(percent) { percent } else { old @network.duplicates }
   claim @network.max_delay == if step is :delay(ticks) { ticks } else { old @network.max_delay }
 
+  claim if old @is_calm(old @now) and is_harmless(step) { @is_calm(@now) }
+
   if step is not (:log(_) | :wait(_) | :settle) { @journal.note(@now, :fault(step)) }
   match step {
     :log(entry) => @cluster.write(entry)
@@ -83,16 +110,36 @@ fn Simulation.tick(edit self) {
     not (old @down).has(to) and not (old @cuts).has((from, to))
   }
 
+  claim if old @is_calm(old @now) { @is_calm(@now) }
+
   @now += 1
   first_id = @cluster.sent_count
   @take_arrivals()
-  for side in Side.all { @give_turn(side) }
+  spec heard = self
+  @give_turn(:a)
+  @give_turn(:b)
+  prove if old @is_calm(old @now) {
+    @has_sent_word(:a, first_id) and @has_sent_word(:b, first_id)
+  }
+
+  prove every side: Side {
+    every id: Int {
+      if heard.cluster.is_word_for(side, id) { @cluster.is_word_for(side, id) }
+    }
+  }
+
   @journal.watch_servers(@now, @cluster)
   @dispatch(first_id)
+  prove if old @is_calm(old @now) { @will_hear(:a, @now + 19) and @will_hear(:b, @now + 19) }
 }
 
 fn Simulation.take_arrivals(edit self) {
+  claim @cluster.sent_count >= old @cluster.sent_count
+  claim if old @is_calm(old @now - 1) { @is_calm(@now - 1) and @is_ready(:a) and @is_ready(:b) }
+
   while @network.next_arrival(@now) is some(arrival) {
+    invariant if old @is_calm(old @now - 1) { @is_calm(@now - 1) }
+
     (from, to) = @cluster.wire[arrival.id].ends()
     if @is_up(to) and not @cuts.has((from, to)) { @deliver(arrival.id) }
     if arrival.is_last { @cluster.discard(arrival.id) }
@@ -100,19 +147,55 @@ fn Simulation.take_arrivals(edit self) {
 }
 
 fn Simulation.give_turn(edit self, side: Side) {
+  claim identical(self, Simulation { ..old self, cluster: @cluster })
+  claim @cluster.keeps_wire_of(old @cluster)
+  claim @cluster.silence(side.other()) == old @cluster.silence(side.other())
+  claim if old @is_ready(side) {
+    @cluster.leaves_device_alone()
+      and @cluster.silence(side) == old @cluster.silence(side) + 1
+      and @has_sent_word(side, old @cluster.sent_count)
+  }
+
   @cluster.offer_entries(side)
   if not @is_up(:server(side)) { return }
-  for duty in Duty.all { @cluster.perform(side, duty) }
+  for index, duty in Duty.all {
+    invariant @cluster.keeps_wire_of(old @cluster)
+    invariant @cluster.silence(side.other()) == old @cluster.silence(side.other())
+    invariant if old @is_ready(side) {
+      @cluster.leaves_device_alone()
+        and @cluster.silence(side) == old @cluster.silence(side) + min(index, 1)
+        and (index <= Int(Duty.update_peer) or @has_sent_word(side, old @cluster.sent_count))
+    }
+
+    @cluster.perform(side, duty)
+  }
 }
 
 // Hands the network the messages that were sent in this tick.
 fn Simulation.dispatch(edit self, first_id: Size) {
+  claim if old @network.loss == 0 {
+    identical(@cluster, old @cluster) and every id in first_id..@cluster.sent_count {
+      any arrival in @network.pending() {
+        arrival.id == id and arrival.tick <= @now + @network.max_delay
+      }
+    }
+  }
+
+  claim every arrival in old @network.pending() { @network.pending().has(arrival) }
+
   for id in first_id..@cluster.sent_count {
     if not @network.carry(id, @now) { @cluster.discard(id) }
   }
 }
 
 fn Simulation.deliver(edit self, id: Size) {
+  claim @cluster.keeps_wire_of(old @cluster)
+  claim if old @is_quiet() { @is_quiet() }
+  claim every side: Side {
+    @cluster.silence(side)
+      == if (old @cluster).is_word_for(side, id) { 0 } else { old @cluster.silence(side) }
+  }
+
   is_for_device = @cluster.wire[id] is :to_device(_, _, _)
   @journal.count_delivery(@cluster.wire[id])
   @cluster.deliver(id)
@@ -121,6 +204,8 @@ fn Simulation.deliver(edit self, id: Size) {
 
 // Runs until the cluster is at rest, or until no entry has got any further for a long time.
 fn Simulation.settle(edit self) {
+  claim if old @is_calm(old @now) { @is_calm(@now) }
+
   var idle_ticks = 0
   while not @is_at_rest() and idle_ticks < 1000 + 20 * Int(@network.max_delay) {
     before = @progress()
