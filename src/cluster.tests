@@ -116,6 +116,28 @@ test "an entry that only the dead leader and the device voted for is kept" {
   expect cluster.memberships() == [:both(:a), :alone(:b)]
 }
 
+test "when both servers have proposed for a slot, the later proposal stands" {
+  var cluster = Cluster.new()
+  cluster.write("pump")
+
+  // A's entry never reaches B. B has the device vote A out, but doesn't hear that it did.
+  cluster.run(5, [:a], _ => true)
+  cluster.run(50, [:b], message => message is not :from_device(_, _, :outcome(_, _)))
+  expect cluster.memberships() == [:alone(:b)]
+  expect cluster.a.disk.proposal is not none and cluster.b.disk.proposal is not none
+
+  // A is told no outcome. It bids again, and finds B's proposal in B's promise.
+  cluster.run(50, Side.all, message => {
+    is_between_servers(message) and message is not :to_peer(:a, _, :accept(_, _) | :outcome(_, _))
+  })
+
+  expect cluster.a.disk.proposal?.decree == cluster.committed[0]
+
+  cluster.run(100, Side.all, message => not is_for_device(message))
+  expect cluster.memberships() == [:alone(:b), :alone(:b), :both(:b)]
+  expect cluster.entries_of(:a) == ["pump"] and cluster.entries_of(:b) == ["pump"]
+}
+
 test "with the link between the servers cut, only one of them carries on" {
   var cluster = Cluster.new()
   cluster.run(100, Side.all, message => not is_between_servers(message))
@@ -220,6 +242,16 @@ test "a server that's heard but lacks part of the log stays out, and doesn't hol
   cluster.run(200, Side.all, message => message is not :to_peer(:b, _, _))
   expect cluster.desk.confirmed == 20
   expect cluster.memberships().all(membership => membership == :alone(:a))
+}
+
+test "while a removed server is heard but behind, a batch is committed every 16 ticks" {
+  var cluster = Cluster.new()
+  cluster.run(50, [:a], _ => true)
+  for number in 0..100 { cluster.write("{number}") }
+  cluster.run(5, Side.all, message => message is not :to_peer(:b, _, _))
+  before = cluster.committed.size
+  cluster.run(16 * 17, Side.all, message => message is not :to_peer(:b, _, _))
+  expect cluster.committed.size == before + 17
 }
 
 test "a server rejoins even while entries keep coming" {
@@ -332,6 +364,11 @@ fn check_device(before: Cluster, after: Cluster) {
 }
 
 fn check_members(before: Cluster, after: Cluster) {
+  // The lead changes only when the leader is voted out.
+  leader = before.membership().leader()
+  expect after.membership().leader() == leader
+    or latest_members(after.committed) == [leader.other()]
+
   [member] = latest_members(before.committed) else return
   if after.committed.size == before.committed.size { return }
   expect after.server(member).disk.log == after.committed

@@ -46,6 +46,32 @@ test "settling gives up when there's no quorum" {
   expect simulation.logged().is_empty() and simulation.now == 1060
 }
 
+test "settling waits longer on a slower network, and says when it gives up" {
+  simulation = Simulation.play(1, [:delay(50), :loss(100), :log("pump")])
+  expect simulation.journal.events.last() == (2000, :stalled)
+}
+
+test "settling doesn't give up while entries are getting further" {
+  simulation = Simulation.play(1, List.filled(2000, Step.log("pump")))
+  expect simulation.now > 1060 and simulation.logged().size == 2000
+  expect simulation.journal.events.is_empty()
+}
+
+test "one restart brings back a machine that was crashed twice" {
+  node = each(a, b, Node.device)
+  once = Simulation.play(1, [:crash(node), :log("pump"), :wait(10), :wait(30), :restart(node)])
+  twice = Simulation.play(1, [
+    :crash(node),
+    :log("pump"),
+    :wait(10),
+    :crash(node),
+    :wait(30),
+    :restart(node),
+  ])
+  expect twice.is_up(node) and twice.now == once.now
+  expect twice.cluster.committed == once.cluster.committed
+}
+
 test "entries get through a bad network" (seed: u64) {
   weather: Step = each(Step.loss(50), :duplicates(100), :delay(60))
   simulation = Simulation.play(seed, [
