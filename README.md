@@ -21,7 +21,8 @@ The first run prints [this report](examples/outage.out), which begins:
        48  the device forgets slot 2
 
 The same script and `--seed` give the same run. The exit code is 1 for a mistake in the script, 2 for
-a bad option or a file that can't be read, and 3 if output was lost.
+a bad option or a file that can't be read, 3 if output was lost, and 141 if its reader stopped early,
+as `head` does.
 
 ## Scripts
 A script has one step on each line. A line that begins with `#` is a comment. The machines are `A`,

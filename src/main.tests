@@ -1,4 +1,4 @@
-import server/scenarios { CommandResult, run_command }
+import server/scenarios { CommandResult, run_command, start_command }
 
 fn with_tool(scene: fn()) {
   scenarios.run(main, autostart: false, files: [("script", "log Pump 2 greased\n")], scene)
@@ -103,6 +103,24 @@ test "a random script can be run, and depends only on its seed" with scenarios {
     expect made != run_command("random --seed 6 --failures 3")
     count = made.stdout.count("log ")
     expect run_command("run", input: made.stdout).stdout.contains("{count} committed, 0 waiting")
+  })
+}
+
+test "the seed chooses the network's luck" with scenarios {
+  input = "loss 30\ncrash B\nlog pump\n"
+  with_tool(() => {
+    first = run_command("run --seed 5", input: input)
+    expect first == run_command("run --seed 5", input: input)
+    expect first != run_command("run --seed 6", input: input)
+  })
+}
+
+test "a reader that stops early ends the command quietly" with scenarios {
+  with_tool(() => {
+    tool = start_command("run", piped_input: "log pump\n", has_piped_output: true)
+    tool.close_output()
+    tool.close_input()
+    expect tool.wait_for_exit(1s) == 141 and tool.stderr() == ""
   })
 }
 

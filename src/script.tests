@@ -25,3 +25,19 @@ test "a line that isn't a step is refused, with the reason" {
   expect parse_line(each("wait", "wait -1", "wait 4294967296")) fails :bad_wait
   expect parse_line("settle down") fails :extra_words
 }
+
+test "a step is written as it's read" {
+  line = each(
+    "crash A",
+    "restart device",
+    "cut B device",
+    "heal A B",
+    "loss 30%",
+    "duplicates 5%",
+    "delay 9",
+    "wait 0",
+    "log Pump 2",
+    "settle",
+  )
+  expect parse_line(line).map(step => line_of(step)) == line
+}

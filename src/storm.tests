@@ -16,3 +16,21 @@ test "after any storm, both servers hold every entry, and the device holds none"
 
   expect run.journal.storage == Storage {} and run.journal.peak.entries <= 4
 }
+
+test "a made-up script has as many failures as were asked for" (seed: u64, failures: u8) {
+  count = make(seed, failures).count(step => {
+    step is :crash(_) | :cut(_, _) | :loss(1..=100) | :duplicates(1..=100) | :delay(4..=100)
+  })
+
+  expect count == failures
+}
+
+test "a long made-up script has every kind of failure" {
+  steps = make(1, 200)
+  expect steps.has(:crash(machines[each(0..3)]))
+  (one, other) = each((0, 1), (0, 2), (1, 2))
+  expect steps.has(:cut(machines[one], machines[other]))
+  expect steps.any(step => step is :loss(1..=100))
+    and steps.any(step => step is :duplicates(1..=100))
+  expect steps.any(step => step is :delay(20..=100))
+}

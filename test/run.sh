@@ -24,3 +24,11 @@ expect_line '  peak storage: 2 votes, 4 entries, 28 bytes of text'
 expect_line "Log: $(grep -c '^log ' script) committed, 0 waiting"
 expect_line '  storage now: 0 votes, 0 entries, 0 bytes of text'
 "$PROGRAM" run script | cmp - report
+
+# A report that can't be written is an error.
+if [ -c /dev/full ]; then
+  status=0
+  echo 'log Valve' | "$PROGRAM" run > /dev/full 2> complaint || status=$?
+  [ "$status" = 3 ] || { echo "expected exit code 3 on a full disk, got $status"; exit 1; }
+  grep -q '^spare: output was lost: ' complaint
+fi
