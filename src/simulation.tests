@@ -41,6 +41,13 @@ test "the servers can fail in turn, if the first has rejoined" (seed: u64) {
   expect simulation.logged() == ["pump", "valve"] and simulation.cluster.membership() == :alone(:a)
 }
 
+test "settling sees a crash through, even with nothing to log" (seed: u64) {
+  side = each(Side.all)
+  simulation = Simulation.play(seed, [:crash(:server(side))])
+  expect simulation.cluster.membership() == :alone(side.other())
+  expect simulation.journal.peak.votes == 1 and simulation.journal.storage == Storage {}
+}
+
 test "settling gives up when there's no quorum" {
   simulation = Simulation.play(1, [:crash(b), :crash(:device), :log("pump")])
   expect simulation.logged().is_empty() and simulation.now == 1060
