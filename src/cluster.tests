@@ -221,11 +221,14 @@ test "a removed server can't take over, whether or not the device has forgotten 
 test "a removed server stops asking once it finds that the device has moved on" {
   var cluster = Cluster.new()
   cluster.run(50, [:a], _ => true)
+  cluster.write("pump")
   cluster.run(30, [:b], _ => true)
   cluster.run(100, [:b], message => {
     expect not is_for_device(message)
     true
   })
+
+  expect cluster.memberships() == [:alone(:a)]
 }
 
 test "a server that returns catches up, rejoins, and can then take over" {
