@@ -2,8 +2,9 @@
 
 ## Open questions about the spec
 - **What is "responsive"?** A server can't tell a dead peer from a silent one. So a peer is
-  responsive if it was heard from in the last 20 ticks. A cut link or heavy loss can wake the device
-  while both servers run, and an entry that's already on its way may arrive after the peer is back.
+  responsive if it was heard from in the last 20 ticks. A cut link, heavy loss or a delay of 20 or
+  more can wake the device while both servers run, and an entry that's already on its way may arrive
+  after the peer is back.
 - **Who are "the remaining servers"?** Taken strictly: every server in the committed membership. A
   silent server counts until it has been voted out.
 - **What is it to "lead"?** To put new decisions in the log. A server that was removed while it was
@@ -12,7 +13,8 @@
   lets it back in. It acts as a member once it has that slot too. If the other server dies before
   telling it, the log waits for that server, which may have gone on alone.
 - **How is storage measured?** In votes, entries and bytes of entry text, each at its own peak. The
-  device keeps whole entries, not hashes, so that either server can recover them from it.
+  device keeps whole entries, not hashes, so that either server can recover them from it. The
+  spec gives no limit on an entry's length, so there's none on the device's bytes. Should there be?
 
 ## Rules that must always hold
 1. The servers never disagree about the log, and what's committed is never changed or lost.
@@ -29,6 +31,8 @@
 - A server that's alone needs nobody, not even the device. If it fails, the log waits for it.
 - Once a removal has been proposed, it may be committed even though the server is back. That server
   then rejoins at once.
+- After a failure is over, the device may still be told what it can forget, when the slot that it was
+  last asked about is decided. That message carries no entry.
 - While a removed server is heard from but still behind, the leader commits at most one batch every
   16 ticks, so that it can catch up.
 - An entry counts as committed once a quorum has voted for it, even if no server knows that yet.

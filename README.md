@@ -66,9 +66,25 @@ message.
 - The device holds at most two votes, with at most four entries between them. An entry can be any
   length, so that doesn't limit its bytes.
 
+These hold for the simulation that runs a script, with any seed.
+
+- A script never wakes the device if it crashes neither server, doesn't cut the link between them,
+  sets no loss and keeps the delay below 20. It may repeat messages, crash the device, cut the
+  device's links and restart any machine.
+- A step starts or ends just the failure that it names. No message reaches a stopped machine or
+  crosses a cut link, in either direction.
+- A restarted server keeps its disk, and remembers nothing else.
+- The storage figures that are kept for the report are the device's own, and the peak is never less
+  than the device held at any moment. Printing them is only tested.
+
+The proofs are about runs that finish. They don't show that the program never panics or hangs.
+
 ## What's only tested
 - That anything gets done: the log keeps going after one failure, a returning server rejoins, the
-  device is emptied, and everything recovers once all is mended. The tests use hand-made failures,
-  random scripts and an adversary that orders every event.
-- That the device gets no message at all while nothing fails.
-- The simulated network, the script reader and the report, including its storage figures.
+  device is emptied and goes back to sleep, and everything recovers once all is mended. The tests use
+  hand-made failures, every mix of stopped machines and cut links, random scripts and an adversary
+  that orders every event.
+- That the network loses, repeats and delays messages as much as the script says, and that a stopped
+  server does nothing.
+- When `settle` stops, the script reader, random scripts, the exit codes and the report, including
+  its timeline and its count of the device's messages.
