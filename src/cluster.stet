@@ -177,6 +177,7 @@ fn Cluster.step_server(edit self, side: Side, input: Input) {
     @server(side).is_fresh() and @server(side).disk == (old self).server(side).disk
   }
 
+  // What the simulation needs to know to follow the heartbeats.
   claim @keeps_wire_of(old self) and @device == old @device
   claim @silence(side.other()) == old @silence(side.other())
   claim @silence(side) == match input {

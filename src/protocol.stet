@@ -94,6 +94,15 @@ pub type Node = server(Side) | device | desk
 
 // Returns the sender and the recipient.
 pub fn Message.ends(self) -> (Node, Node) {
+  claim (result.0 == :device) == (self is :from_device(_, _, _))
+  claim (result.1 == :device) == (self is :to_device(_, _, _))
+  claim if self is :to_peer(to, _, _) | :from_device(to, _, _) | :submit(to, _) {
+    result.1 == :server(to)
+  }
+
+  claim if self is :to_device(from, _, _) | :receipt(from, _) { result.0 == :server(from) }
+  claim if self is :to_peer(_, _, _) { result.0 is :server(_) and result.0 != result.1 }
+
   match self {
     :to_peer(to, _, _) => (:server(to.other()), :server(to))
     :to_device(from, _, _) => (:server(from), :device)

@@ -52,7 +52,7 @@ pub fn Simulation.play(seed: u64, steps: [Step]) -> Simulation {
     simulation.apply(step)
   }
 
-  simulation.settle()
+  simulation.apply(:settle)
   simulation
 }
 
@@ -81,6 +81,12 @@ fn Simulation.apply(edit self, step: Step) {
     == if step is :duplicates(percent) { percent } else { old @network.duplicates }
   claim @network.max_delay == if step is :delay(ticks) { ticks } else { old @network.max_delay }
 
+  // Nothing reaches a stopped machine, or crosses a cut link.
+  claim before Cluster.deliver(cluster, id) {
+    (from, to) = cluster.wire[id].ends()
+    not (old @down).has(to) and not (old @cuts).has((from, to))
+  }
+
   claim if old @is_calm(old @now) and is_harmless(step) { @is_calm(@now) }
 
   if step is not (:log(_) | :wait(_) | :settle) { @journal.note(@now, :fault(step)) }
@@ -104,12 +110,6 @@ fn Simulation.apply(edit self, step: Step) {
 pub fn Simulation.is_up(self, node: Node) -> Bool { not @down.has(node) }
 
 fn Simulation.tick(edit self) {
-  // Nothing reaches a stopped machine, or crosses a cut link.
-  claim before Cluster.deliver(cluster, id) {
-    (from, to) = cluster.wire[id].ends()
-    not (old @down).has(to) and not (old @cuts).has((from, to))
-  }
-
   claim if old @is_calm(old @now) { @is_calm(@now) }
 
   @now += 1
@@ -118,6 +118,8 @@ fn Simulation.tick(edit self) {
   spec heard = self
   @give_turn(:a)
   @give_turn(:b)
+
+  // Each server has sent a new heartbeat, and the older ones are still on the wire.
   prove if old @is_calm(old @now) {
     @has_sent_word(:a, first_id) and @has_sent_word(:b, first_id)
   }
@@ -130,6 +132,8 @@ fn Simulation.tick(edit self) {
 
   @journal.watch_servers(@now, @cluster)
   @dispatch(first_id)
+
+  // The new heartbeats will be in time even for a server that has only just heard one.
   prove if old @is_calm(old @now) { @will_hear(:a, @now + 19) and @will_hear(:b, @now + 19) }
 }
 
