@@ -48,6 +48,16 @@ test "settling sees a crash through, even with nothing to log" (seed: u64) {
   expect simulation.journal.peak.votes == 1 and simulation.journal.storage == Storage {}
 }
 
+test "a server that has come back and settled can take over, however short its outage" {
+  outage: List<Step> = [:crash(b), :wait(u32(each(15..35))), :restart(b), :settle]
+  expect Simulation.play(1, outage + [:crash(a), :log("pump")]).logged() == ["pump"]
+}
+
+test "a server that has been left alone and settled needs nobody, however brief its peer's visit" {
+  visit: List<Step> = [:crash(b), :settle, :restart(b), :wait(u32(each(0..10))), :crash(b), :settle]
+  expect Simulation.play(1, visit + [:crash(:device), :log("pump")]).logged() == ["pump"]
+}
+
 test "settling gives up when there's no quorum" {
   simulation = Simulation.play(1, [:crash(b), :crash(:device), :log("pump")])
   expect simulation.logged().is_empty() and simulation.now == 1060
