@@ -1,6 +1,8 @@
+import random
 import ./device { Device }
 import ./journal { Storage }
-import ./network { Percent }
+import ./network { Delay, Percent }
+import ./protocol { Decree }
 import ./storm
 
 const a: Node = :server(:a)
@@ -56,6 +58,49 @@ test "a server that has come back and settled can take over, however short its o
 test "a server that has been left alone and settled needs nobody, however brief its peer's visit" {
   visit: List<Step> = [:crash(b), :settle, :restart(b), :wait(u32(each(0..10))), :crash(b), :settle]
   expect Simulation.play(1, visit + [:crash(:device), :log("pump")]).logged() == ["pump"]
+}
+
+// The log, how much of it each server holds, and what the device stores and has stored.
+fn Simulation.standing(self) -> (List<Decree>, List<Int>, Storage, Storage) {
+  held: List<Int> = Side.all.map(side => @cluster.server(side).disk.log.size)
+  (@cluster.committed, held, @journal.storage, @journal.peak)
+}
+
+// Lets one failure come and go a few times, at about the pace at which the servers react to it. It
+// may be left on, so this returns the step that mends it.
+fn Simulation.flicker(edit self, edit rng: random.Rng) -> Step {
+  outages: List<(Step, Step)> = [
+    (:crash(a), :restart(a)),
+    (:crash(b), :restart(b)),
+    (:cut(a, b), :heal(a, b)),
+  ]
+
+  (failure, repair) = outages[rng.below(outages.size)]
+  @apply(:delay(Delay(rng.between(1, 19))))
+  @apply(:duplicates(Percent(rng.below(100))))
+  for turn in 0..rng.between(1, 4) {
+    if rng.below(3) == 0 { @apply(:log("pump")) }
+    @apply(:wait(u32(rng.below(50))))
+    @apply(if turn % 2 == 0 { failure } else { repair })
+  }
+
+  repair
+}
+
+test "once the cluster has settled, waiting longer changes nothing" (seed: u64) {
+  var rng = random.new(seed), simulation = Simulation.new(seed)
+  for _ in 0..30 {
+    repair = simulation.flicker(edit rng)
+    simulation.apply(:settle)
+    settled = simulation.standing()
+    simulation.apply(:wait(80))
+    expect simulation.standing() == settled
+
+    simulation.apply(repair)
+    simulation.apply(:settle)
+  }
+
+  expect not simulation.journal.events.any(((_, event)) => event is :stalled)
 }
 
 test "settling gives up when there's no quorum" {
