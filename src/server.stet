@@ -64,6 +64,17 @@ pub spec fn Server.is_fresh(self) -> Bool { @memory == Memory {} }
 
 pub fn Server.hears_peer(self) -> Bool { @memory.silence < patience_ticks }
 
+// Says whether a member with no entries to log would start nothing, even if it heard no more from
+// its peer for this many ticks.
+pub fn Server.stays_idle(self, ticks: Int) -> Bool {
+  match @disk.membership() {
+    :both(_) => @disk.proposal is none and @memory.silence + ticks < patience_ticks
+    :alone(_) => not @has_peer_caught_up()
+  }
+}
+
+fn Server.has_peer_caught_up(self) -> Bool { @hears_peer() and @disk.peer_saved == @disk.log.size }
+
 pub fn Server.react(edit self, input: Input) -> Message? {
   claim @side == old @side
   claim moves.is_server_move(@side, old @disk, @disk, input, old @offer())
@@ -191,7 +202,7 @@ fn Server.drive(edit self) -> Message? {
 }
 
 fn Server.decide_alone(edit self) {
-  if @hears_peer() and @disk.peer_saved == @disk.log.size {
+  if @has_peer_caught_up() {
     @commit([@change_to(:both(@side))])
   } else if @memory.wait == 0 and @next_batch() is some(batch) {
     @commit([Decree { batch, membership: :alone(@side) }])

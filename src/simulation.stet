@@ -2,7 +2,7 @@
 import ./cluster { Cluster }
 import ./journal { Journal }
 import ./network { Network }
-import ./protocol { Node, Side }
+import ./protocol { Message, Node, Side }
 import ./script { Step }
 import ./server { Duty }
 
@@ -109,6 +109,11 @@ fn Simulation.apply(edit self, step: Step) {
 
 pub fn Simulation.is_up(self, node: Node) -> Bool { not @down.has(node) }
 
+fn Simulation.can_arrive(self, message: Message) -> Bool {
+  (from, to) = message.ends()
+  @is_up(to) and not @cuts.has((from, to))
+}
+
 fn Simulation.tick(edit self) {
   claim if old @is_calm(old @now) { @is_calm(@now) }
 
@@ -144,8 +149,7 @@ fn Simulation.take_arrivals(edit self) {
   while @network.next_arrival(@now) is some(arrival) {
     invariant if old @is_calm(old @now - 1) { @is_calm(@now - 1) }
 
-    (from, to) = @cluster.wire[arrival.id].ends()
-    if @is_up(to) and not @cuts.has((from, to)) { @deliver(arrival.id) }
+    if @can_arrive(@cluster.wire[arrival.id]) { @deliver(arrival.id) }
     if arrival.is_last { @cluster.discard(arrival.id) }
   }
 }
@@ -226,18 +230,38 @@ fn Simulation.progress(self) -> Int {
 }
 
 // Says whether every entry is logged, the members are just the servers that the leader can reach,
-// they hold the whole log, and the device holds no vote.
+// they hold the whole log, the device holds no vote, and nothing is under way that would change
+// that.
 fn Simulation.is_at_rest(self) -> Bool {
   membership = @cluster.membership()
   leader = membership.leader()
   can_reach_peer = @is_up(:server(leader.other())) and not @cuts.has((:server(:a), :server(:b)))
-  members_hold_log = Side.all.all(side => {
-    not membership.has(side) or @cluster.server(side).disk.log.size == @cluster.committed.size
-  })
-
   @cluster.desk.offer() is none
     and @is_up(:server(leader))
     and membership.has(leader.other()) == can_reach_peer
-    and members_hold_log
+    and Side.all.all(side => not membership.has(side) or @is_member_at_rest(side))
     and @cluster.device.cells.all(cell => cell is :open(_))
+    and not @cluster.wire.any((_, message) => @is_news(message) and @can_arrive(message))
+}
+
+fn Simulation.is_member_at_rest(self, side: Side) -> Bool {
+  // It has to last until the next heartbeat. If the network is too slow to be sure of that, it's
+  // enough that it has just heard one.
+  ticks = min(Int(@network.max_delay), server.patience_ticks - 2)
+  member = @cluster.server(side)
+  member.disk.log.size == @cluster.committed.size and member.stays_idle(ticks)
+}
+
+// Says whether a message could still change something, though the members are at rest.
+fn Simulation.is_news(self, message: Message) -> Bool {
+  match message {
+    // The device would vote in a slot that has been decided without it.
+    :to_device(_, _, :accept(slot, _)) => slot >= @cluster.device.forgotten
+    // A removed server would learn a slot.
+    :from_device(to, _, :outcome(slot, _)) => slot == @cluster.server(to).disk.log.size
+    // A lone server would let its peer back in, though the peer has stopped since it sent this.
+    :to_peer(to, saved, _) =>
+      @cluster.membership() == :alone(to) and saved == @cluster.committed.size
+    else => false
+  }
 }

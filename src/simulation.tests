@@ -66,6 +66,12 @@ fn Simulation.standing(self) -> (List<Decree>, List<Int>, Storage, Storage) {
   (@cluster.committed, held, @journal.storage, @journal.peak)
 }
 
+fn Simulation.expect_no_change(edit self) {
+  settled = @standing()
+  @apply(:wait(80))
+  expect @standing() == settled
+}
+
 // Lets one failure come and go a few times, at about the pace at which the servers react to it. It
 // may be left on, so this returns the step that mends it.
 fn Simulation.flicker(edit self, edit rng: random.Rng) -> Step {
@@ -92,15 +98,30 @@ test "once the cluster has settled, waiting longer changes nothing" (seed: u64) 
   for _ in 0..30 {
     repair = simulation.flicker(edit rng)
     simulation.apply(:settle)
-    settled = simulation.standing()
-    simulation.apply(:wait(80))
-    expect simulation.standing() == settled
+    simulation.expect_no_change()
 
     simulation.apply(repair)
     simulation.apply(:settle)
   }
 
   expect not simulation.journal.events.any(((_, event)) => event is :stalled)
+}
+
+test "settling waits for a heartbeat that may come too late" {
+  for seed in 0..100 {
+    steps: List<Step> = [:delay(10), :crash(b), :wait(19), :restart(b)]
+    var simulation = Simulation.play(u64(seed), steps)
+    simulation.expect_no_change()
+  }
+}
+
+test "settling waits for a request that the device gets after the servers have decided" {
+  // A asks the device for a vote at tick 26, and that one message is slow.
+  slow_request: List<Step> = [:delay(1), :crash(b), :log("pump"), :wait(25), :delay(19), :wait(1)]
+  for seed in 0..100 {
+    var simulation = Simulation.play(u64(seed), slow_request + [:delay(3), :restart(b)])
+    simulation.expect_no_change()
+  }
 }
 
 test "settling gives up when there's no quorum" {
