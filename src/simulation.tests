@@ -60,6 +60,18 @@ test "a server that has been left alone and settled needs nobody, however brief 
   expect Simulation.play(1, visit + [:crash(:device), :log("pump")]).logged() == ["pump"]
 }
 
+test "a lone server that restarts doesn't let a dead peer back in" {
+  // The device votes B out. B learns that first, tells A how long its log is, and dies.
+  voted: List<Step> = [:delay(1), :cut(a, b), :cut(b, :device), :wait(23), :cut(a, :device)]
+  told: List<Step> = [:heal(b, :device), :wait(20), :heal(a, b), :wait(1), :cut(a, b), :crash(b)]
+  var simulation = Simulation.play(1, voted + told + [:wait(30), :heal(a, :device)])
+  expect simulation.cluster.membership() == :alone(:a)
+  expect simulation.cluster.a.disk.peer_saved == simulation.cluster.committed.size
+
+  for step in [Step.crash(:device), :restart(a), :log("pump"), :settle] { simulation.apply(step) }
+  expect simulation.logged() == ["pump"] and simulation.cluster.membership() == :alone(:a)
+}
+
 // The log, how much of it each server holds, and what the device stores and has stored.
 fn Simulation.standing(self) -> (List<Decree>, List<Int>, Storage, Storage) {
   held: List<Int> = Side.all.map(side => @cluster.server(side).disk.log.size)
