@@ -296,6 +296,7 @@ type Adversary {
   cluster: Cluster,
   rng: random.Rng,
   silence: [Int; 2] = [0, 0],  // each server's ticks since it started or heard from the other
+  has_heard: [Bool; 2] = [false, false],  // from the other, since it started
 }
 
 fn Adversary.step(edit self) {
@@ -305,6 +306,7 @@ fn Adversary.step(edit self) {
     0 => {
       @cluster.restart(side)
       @silence[Int(side)] = 0
+      @has_heard[Int(side)] = false
     }
     1..=3 => @cluster.write("entry {@cluster.desk.entries.size}")
     4..=11 => {
@@ -325,6 +327,11 @@ fn Adversary.step(edit self) {
     }
   }
 
+  // A lone server gives up being its own quorum only for a peer that has shown that it's alive.
+  if before.membership() is :alone(member) and @cluster.membership() is :both(_) {
+    expect @has_heard[Int(member)] and @silence[Int(member)] < 20
+  }
+
   check_log(before, @cluster)
   check_device(before, @cluster)
   check_members(before, @cluster)
@@ -336,7 +343,11 @@ fn Adversary.move_a_message(edit self) {
   reach = if @rng.below(6) == 0 { @cluster.sent_count } else { min(4, @cluster.sent_count) }
   id = @cluster.sent_count - 1 - @rng.below(reach)
   message = @cluster.wire.get(id) else return
-  if message is :to_peer(to, _, _) { @silence[Int(to)] = 0 }
+  if message is :to_peer(to, _, _) {
+    @silence[Int(to)] = 0
+    @has_heard[Int(to)] = true
+  }
+
   @cluster.deliver(id)
   if @rng.below(10) < 8 { @cluster.discard(id) }
 }
