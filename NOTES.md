@@ -29,6 +29,7 @@
 ## Other rules
 - A leads at first. The lead changes only when the leader is voted out, and isn't handed back.
 - A server that's alone needs nobody, not even the device. If it fails, the log waits for it.
+  It lets its peer back in only if it has heard from it in the last 20 ticks, and since it started.
 - Once a removal has been proposed, it may be committed even though the server is back. That server
   then rejoins at once.
 - After a failure is over, the device may still be told what it can forget, when the slot that it was

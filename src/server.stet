@@ -30,8 +30,9 @@ pub data Disk {
 
 // What a crash wipes out.
 data Memory {
-  wait: Size = 0,     // ticks until the next try at the open slot
-  silence: Size = 0,  // ticks since the peer was heard, counted up to `patience_ticks`
+  wait: Size = 0,                // ticks until the next try at the open slot
+  silence: Size = 0,             // ticks since starting or hearing the peer, up to `patience_ticks`
+  has_heard_peer: Bool = false,  // since this server started
   offer: Batch? = none,
   device_forgotten: Size = 0,
 }
@@ -64,16 +65,12 @@ pub spec fn Server.is_fresh(self) -> Bool { @memory == Memory {} }
 
 pub fn Server.hears_peer(self) -> Bool { @memory.silence < patience_ticks }
 
-// Says whether a member with no entries to log would start nothing, even if it heard no more from
-// its peer for this many ticks.
+// Says whether a member that has had its turn, and has no entries to log, would start nothing even
+// if it heard no more from its peer for this many ticks.
 pub fn Server.stays_idle(self, ticks: Int) -> Bool {
-  match @disk.membership() {
-    :both(_) => @disk.proposal is none and @memory.silence + ticks < patience_ticks
-    :alone(_) => not @has_peer_caught_up()
-  }
+  @disk.membership() is :alone(_)
+    or (@disk.proposal is none and @memory.silence + ticks < patience_ticks)
 }
-
-fn Server.has_peer_caught_up(self) -> Bool { @hears_peer() and @disk.peer_saved == @disk.log.size }
 
 pub fn Server.react(edit self, input: Input) -> Message? {
   claim @side == old @side
@@ -139,6 +136,7 @@ fn Server.hear_desk(edit self, batch: Batch) -> Message {
 
 fn Server.hear_peer(edit self, saved: Size, note: Note) -> Message? {
   @memory.silence = 0
+  @memory.has_heard_peer = true
   @disk.peer_saved = max(@disk.peer_saved, saved)
   match note {
     :prepare(slot, ballot) => @to_peer(try @promise(slot, ballot))
@@ -202,7 +200,7 @@ fn Server.drive(edit self) -> Message? {
 }
 
 fn Server.decide_alone(edit self) {
-  if @has_peer_caught_up() {
+  if @memory.has_heard_peer and @hears_peer() and @disk.peer_saved == @disk.log.size {
     @commit([@change_to(:both(@side))])
   } else if @memory.wait == 0 and @next_batch() is some(batch) {
     @commit([Decree { batch, membership: :alone(@side) }])
