@@ -25,6 +25,12 @@ expect_line "Log: $(grep -c '^log ' script) committed, 0 waiting"
 expect_line '  storage now: 0 votes, 0 entries, 0 bytes of text'
 "$PROGRAM" run script | cmp - report
 
+# A delay that would take hours to simulate is a mistake in the script.
+status=0
+printf 'delay 4294967295\ncrash A\ncrash B\n' | timeout 20 "$PROGRAM" run 2> complaint || status=$?
+[ "$status" = 1 ] || { echo "expected exit code 1 for an endless delay, got $status"; exit 1; }
+grep -q '^spare: line 1: expected a number of ticks' complaint
+
 # A report that can't be written is an error.
 if [ -c /dev/full ]; then
   status=0
