@@ -1,0 +1,27 @@
+#!/bin/sh
+# Runs the built program, $PROGRAM, with the largest numbers that it accepts.
+set -eu
+
+# Finds the longest delay by asking, so that this follows any change to the limit.
+longest=1
+refused=4294967296
+while [ $((refused - longest)) -gt 1 ]; do
+  middle=$(((longest + refused) / 2))
+  if echo "delay $middle" | "$PROGRAM" run > /dev/null 2>&1; then
+    longest=$middle
+  else
+    refused=$middle
+  fi
+done
+
+# Plays the steps on standard input over the slowest network, and expects a line in the report.
+expect_in_time() {
+  { echo "delay $longest"; echo 'duplicates 100'; cat; } > script
+  timeout 30 "$PROGRAM" run script > report || { echo "no report with delay $longest"; exit 1; }
+  grep -qxF -- "$1" report || { echo "expected the line '$1' in:"; tail -20 report; exit 1; }
+}
+
+printf 'crash A\ncrash B\n' | expect_in_time '  A: down, leader, holds 0 of 0 slots'
+printf 'crash B\ncrash device\nlog Valve\n' | expect_in_time 'Log: 0 committed, 1 waiting'
+{ echo crash B; seq 1000 | sed 's/^/log Valve /'; printf 'settle\nrestart B\n'; } |
+  expect_in_time 'Log: 1000 committed, 0 waiting'
