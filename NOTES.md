@@ -15,6 +15,8 @@
 - **How is storage measured?** In votes, entries and bytes of entry text, each at its own peak. The
   device keeps whole entries, not hashes, so that either server can recover them from it. The
   spec gives no limit on an entry's length, so there's none on the device's bytes. Should there be?
+- **Is a delay of 10,000 ticks enough?** A longer one is refused. The spec gives no limit, but a
+  run's time and memory grow with the delay. Ten times as much can take 40 seconds or 1 GB.
 
 ## Rules that must always hold
 1. The servers never disagree about the log, and what's committed is never changed or lost.

@@ -34,7 +34,7 @@ A script has one step on each line. A line that begins with `#` is a comment. Th
 | `crash A`, `restart A` | Stops or starts a machine. It keeps only what's on its disk |
 | `cut A B`, `heal A B` | Breaks or mends the link between two machines |
 | `loss 30%`, `duplicates 10%` | Sets how many messages are lost, or arrive twice. Both start at 0 |
-| `delay 10` | Sets the most ticks that a message takes, which starts at 3 |
+| `delay 10` | Sets the most ticks that a message takes, from 1 to 10000. It starts at 3 |
 | `wait 100` | Lets that many ticks pass |
 | `settle` | Waits until there's nothing left to do, or gives up if nothing moves |
 

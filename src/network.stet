@@ -2,7 +2,10 @@
 import random
 
 pub type Percent = Int where 0 <= it <= 100
-pub type Delay = u32 where it >= 1
+
+// A run's memory grows with the delay, since every tick adds messages, and so does the time that
+// settling may take. This is 500 times a server's patience, and still takes only seconds.
+pub type Delay = u32 where 1 <= it <= 10_000
 
 pub const usual_delay: Delay = 3
 

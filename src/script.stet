@@ -21,7 +21,7 @@ pub table Problem | message: LogLine {
   bad_machine     | "expected A, B or device"
   bad_link        | "expected two different machines, of A, B and device"
   bad_percent     | "expected a percentage from 0 to 100"
-  bad_delay       | "expected a number of ticks from 1 to 4294967295"
+  bad_delay       | "expected a number of ticks from 1 to 10000"
   bad_wait        | "expected a number of ticks from 0 to 4294967295"
   extra_words     | "expected nothing after settle"
 }

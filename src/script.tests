@@ -10,6 +10,7 @@ test parse_line {
   "loss 100%"                => :loss(100)
   "duplicates 0"             => :duplicates(0)
   "delay 1"                  => :delay(1)
+  "delay 10000"              => :delay(10_000)
   "wait 4294967295"          => :wait(4_294_967_295)
   "settle"                   => :settle
 }
@@ -21,7 +22,7 @@ test "a line that isn't a step is refused, with the reason" {
   expect parse_line(each("crash", "crash desk", "restart A B")) fails :bad_machine
   expect parse_line(each("cut A", "cut A a", "heal A B device")) fails :bad_link
   expect parse_line(each("loss 101", "loss -1", "duplicates half")) fails :bad_percent
-  expect parse_line(each("delay 0", "delay 4294967296")) fails :bad_delay
+  expect parse_line(each("delay 0", "delay 10001", "delay 4294967296")) fails :bad_delay
   expect parse_line(each("wait", "wait -1", "wait 4294967296")) fails :bad_wait
   expect parse_line("settle down") fails :extra_words
 }
