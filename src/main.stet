@@ -43,11 +43,11 @@ fn play(file: cli.File?, seed: u64) -> u8 {
     }
   }
 
-  print(report.render(Simulation.play(seed, steps)))
+  print(add => add(report.render(Simulation.play(seed, steps))))
 }
 
-fn print(text: Str) -> u8 {
-  io.with_stdout(add => add(text)) catch e { return io.report(3, "spare: output was lost: {e}") }
+fn print(fill: fn(fn([u8]) fails io.Error) fails io.Error) -> u8 {
+  io.with_stdout(fill) catch e { return io.report(3, "spare: output was lost: {e}") }
   0
 }
 
@@ -56,7 +56,7 @@ fn main() -> u8 {
   match options.command {
     :run(file) => play(file, options.seed)
     :random(Storm { failures }) => {
-      print(storm.make(options.seed, failures).map(step => "{script.line_of(step)}\n").join(""))
+      print(add => storm.each_step(options.seed, failures, step => add("{script.line_of(step)}\n")))
     }
   }
 }

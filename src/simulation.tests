@@ -1,9 +1,9 @@
 import random
 import ./device { Device }
+import ./helpers { storm_steps }
 import ./journal { Storage }
 import ./network { Delay, Percent }
 import ./protocol { Decree }
-import ./storm
 
 const a: Node = :server(:a)
 const b: Node = :server(:b)
@@ -263,7 +263,7 @@ test "a long enough delay makes a running server unresponsive" {
 
 test "the device goes back to sleep once a failure is over" (drawn: u64) {
   seed = each(drawn, 2309)  // That one leaves the device asked about the open slot.
-  var simulation = Simulation.play(seed, storm.make(seed, 5) + [:wait(200)])
+  var simulation = Simulation.play(seed, storm_steps(seed, 5) + [:wait(200)])
   for _ in 0..9 { simulation.apply(:log("pump")) }
 
   // If the device was asked about the open slot, it's still told to forget that, once it's decided.

@@ -8,31 +8,32 @@ const machines: List<Node> = [:server(:a), :server(:b), :device]
 const equipment: List<Text> = ["Pump", "Crane", "Valve", "Generator", "Lifeboat", "Compressor"]
 const jobs: List<Text> = ["inspected", "greased", "seal replaced", "pressure tested", "repainted"]
 
-// Returns a script with this many failures, which overlap, and which are all mended by its end.
-pub fn make(seed: u64, failures: u32) -> List<Step> {
-  var rng = random.new(seed), steps = List<Step>(), repairs = List<Step>()
+// Passes on each step of a script with this many failures, which overlap, and which are all mended
+// by its end.
+pub fn each_step<E>(seed: u64, failures: u32, emit: fn(Step) fails E) {
+  var rng = random.new(seed), repairs = List<Step>()
   for _ in 0..failures {
-    work(edit rng, edit steps)
+    work(edit rng, emit)
     (failure, repair) = mishap(edit rng)
-    steps.push(failure)
+    emit(failure)
     repairs.push_unique(repair)
-    work(edit rng, edit steps)
+    work(edit rng, emit)
     while not repairs.is_empty() and rng.below(3) > 0 {
-      steps.push(repairs.remove(rng.below(repairs.size)))
+      emit(repairs.remove(rng.below(repairs.size)))
     }
   }
 
-  steps + repairs
+  for repair in repairs { emit(repair) }
 }
 
 // Writes a few entries, and lets some time pass.
-fn work(edit rng: random.Rng, edit steps: List<Step>) {
+fn work<E>(edit rng: random.Rng, emit: fn(Step) fails E) {
   for _ in 0..rng.below(3) {
     item = "{equipment[rng.below(equipment.size)]} {rng.between(1, 4)}"
-    steps.push(:log("{item}: {jobs[rng.below(jobs.size)]}"))
+    emit(:log("{item}: {jobs[rng.below(jobs.size)]}"))
   }
 
-  steps.push(:wait(u32(rng.between(1, 80))))
+  emit(:wait(u32(rng.between(1, 80))))
 }
 
 // Returns a failure, and the step that mends it.
