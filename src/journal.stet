@@ -26,6 +26,12 @@ pub spec fn Storage.covers(self, other: Storage) -> Bool {
   @votes >= other.votes and @entries >= other.entries and @text_bytes >= other.text_bytes
 }
 
+pub spec fn Storage.has_room_for(self, device: Device) -> Bool {
+  @votes >= storage.votes_held(device)
+    and @entries >= storage.entries_held(device)
+    and @text_bytes >= storage.bytes_held(device)
+}
+
 pub type Journal {
   pub readonly events: List<(Size, Event)> = [],  // each with its tick
   pub readonly device_messages: Size = 0,

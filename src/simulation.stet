@@ -16,7 +16,7 @@ pub type Simulation {
   down: Set<Node> = Set(),
   cuts: Set<(Node, Node)> = Set(),  // each in both directions
 }
-  // The journal misses nothing that the device stores, even between two messages of one tick.
+  // The journal's storage figures are the device's own, and its peak never falls.
   claim @journal.storage.measures(@cluster.device) and @journal.peak.covers(@journal.storage)
   claim every method { @journal.peak.covers(old @journal.peak) }
   claim @journal.peak.votes <= 2 and @journal.peak.entries <= 4
@@ -86,6 +86,9 @@ fn Simulation.apply(edit self, step: Step) {
     (from, to) = cluster.wire[id].ends()
     not (old @down).has(to) and not (old @cuts).has((from, to))
   }
+
+  // The peak covers what the device held after each message, even if the next made it forget that.
+  claim every Cluster.deliver(cluster, _) returned _ { @journal.peak.has_room_for(cluster.device) }
 
   claim if old @is_calm(old @now) and is_harmless(step) { @is_calm(@now) }
 
