@@ -15,6 +15,12 @@
 - **How is storage measured?** In votes, entries and bytes of entry text, each at its own peak. The
   device keeps whole entries, not hashes, so that either server can recover them from it. The
   spec gives no limit on an entry's length, so there's none on the device's bytes. Should there be?
+- **Should either server be able to empty the device?** Only the one that woke it tells it what to
+  forget. If that server's link to it stays cut, the device keeps its vote though both servers have
+  the entry, and `settle` gives up. The other server could tell it, but only by sending it messages
+  when it may never have been woken.
+- **Should `settle` wait longer when there's loss?** It allows for delay alone. From a loss of about
+  80% it can give up with entries waiting, though a long `wait` would commit them.
 - **Is a delay of 10,000 ticks enough?** A longer one is refused. The spec gives no limit, but a
   run's time and memory grow with the delay. Ten times as much can take 40 seconds or 1 GB.
 
@@ -26,7 +32,8 @@
 5. A removed server can't rejoin or lead until it holds the whole committed log.
 6. The device's storage stays tiny: two votes and four entries at most, however long the log or the
    outage.
-7. The log keeps going when one machine fails, and recovers fully when all of them are back.
+7. The log keeps going when one machine fails, if both servers know that they're members. It
+   recovers fully when all of them are back.
 
 ## Other rules
 - A leads at first. The lead changes only when the leader is voted out, and isn't handed back.
@@ -45,7 +52,7 @@
 - `settle` also waits for a change of membership that's under way, and for the two members to hear
   each other. Waiting longer then changes nothing, unless there's loss or a delay of 20 or more.
 - `settle` gives up when no entry has got any further for 1,000 ticks plus 20 times the delay, and
-  the timeline says so. That isn't an error. Under very heavy loss, a long `wait` may get further.
+  the timeline says so. That isn't an error.
 - `--seed` on `random` chooses the script, and on `run` it chooses the network's luck.
 - Machines' names can be in either case, and `%` is optional. An entry is trimmed and can't be empty,
   and the report shows its control characters as U+FFFD.

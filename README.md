@@ -59,7 +59,7 @@ message.
 - The log has the desk's entries in order, with none skipped or repeated, and it has each one that
   the desk was told it has.
 - A server sends the device no entry, and no request for a vote, unless 20 of its ticks have passed
-  since it last heard from its peer or started.
+  since it last heard from its peer or started. What it has sent may arrive after the peer is back.
 - The device forgets a vote only after every server in the committed membership has saved that slot.
 - A server rejoins or takes the lead only if it holds all that was committed until then. While it's
   out, only the other server adds to the log.
@@ -71,8 +71,9 @@ These hold for the simulation that runs a script, with any seed.
 - A script never wakes the device if it crashes neither server, doesn't cut the link between them,
   sets no loss and keeps the delay below 20. It may repeat messages, crash the device, cut the
   device's links and restart any machine.
-- A step starts or ends just the failure that it names. No message reaches a stopped machine or
-  crosses a cut link, in either direction.
+- A step starts or ends just the failure that it names. No message is delivered while its recipient
+  is stopped or its link is cut, in either direction. One that's sent during a failure still arrives
+  if the failure has ended by then.
 - A restarted server keeps its disk, and remembers nothing else.
 - The storage figures that are kept for the report are the device's own, and the peak is never less
   than the device held at any moment. Printing them is only tested.
@@ -84,6 +85,7 @@ The proofs are about runs that finish. They don't show that the program never pa
   device is emptied and goes back to sleep, and everything recovers once all is mended. The tests use
   hand-made failures, every mix of stopped machines and cut links, random scripts and an adversary
   that orders every event.
+- That a lone server lets its peer back in only after hearing from it.
 - That the network loses, repeats and delays messages as much as the script says, and that a stopped
   server does nothing.
 - When `settle` stops, the script reader, random scripts, the exit codes and the report, including
