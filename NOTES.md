@@ -50,7 +50,8 @@
 - A cut link or a stopped machine drops the messages that arrive meanwhile. Restarting a machine
   that's running is a quick power cycle. Crashing a stopped one changes nothing.
 - `settle` also waits for a change of membership that's under way, and for the two members to hear
-  each other. Waiting longer then changes nothing, unless there's loss or a delay of 20 or more.
+  each other. Waiting longer then changes neither the log nor the device's votes, unless there's
+  loss or a delay of 20 or more.
 - `settle` gives up when no entry has got any further for 1,000 ticks plus 20 times the delay, and
   the timeline says so. That isn't an error.
 - `--seed` on `random` chooses the script, and on `run` it chooses the network's luck.
