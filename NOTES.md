@@ -1,31 +1,11 @@
 # Notes
 
 ## Open questions about the spec
-- **What is "responsive"?** A server can't tell a dead peer from a silent one. So a peer is
-  responsive if it was heard from in the last 20 ticks. A cut link, heavy loss or a delay of 20 or
-  more can wake the device while both servers run, and an entry that's already on its way may arrive
-  after the peer is back.
-- **Who are "the remaining servers"?** Taken strictly: every server in the committed membership. A
-  silent server counts until it has been voted out.
-- **What is it to "lead"?** To put new decisions in the log. A server that was removed while it was
-  away doesn't know that yet, so it may still ask for votes. Nothing new can come of it.
-- **What is "the whole committed log" for a server that rejoins?** Every slot before the one that
-  lets it back in. It acts as a member once it has that slot too. If the other server dies before
-  telling it, the log waits for that server, which may have gone on alone.
-- **How is storage measured?** In votes, entries and bytes of entry text, each at its own peak. The
-  device keeps whole entries, not hashes, so that either server can recover them from it. The
-  spec gives no limit on an entry's length, so there's none on the device's bytes. Should there be?
-- **Should either server be able to empty the device?** Only the one that woke it tells it what to
-  forget. If that server's link to it stays cut, the device keeps its vote though both servers have
-  the entry, and `settle` gives up. The other server could tell it, but only by sending it messages
-  when it may never have been woken.
-- **Should `settle` wait longer when there's loss?** It allows for delay alone. From a loss of about
-  80% it can give up with entries waiting, though a long `wait` would commit them.
-- **Is a delay of 10,000 ticks enough?** A longer one is refused. The spec gives no limit, but a
-  run's time and memory grow with the delay. Ten times as much can take 40 seconds or 1 GB.
+None.
 
 ## Rules that must always hold
-1. The servers never disagree about the log, and what's committed is never changed or lost.
+1. The servers never disagree about the log, and what's committed is never changed or lost, whenever
+   a replacement is ordered.
 2. Each entry is logged once, in the order that it was written.
 3. The device is sent no entries while both servers are responsive.
 4. The device forgets a vote only after the remaining servers have saved the outcome.
@@ -34,8 +14,28 @@
    outage.
 7. The log keeps going when one machine fails, if both servers know that they're members. It
    recovers fully when all of them are back.
+8. A new machine is let in only once it holds the whole committed log itself, whatever the old one
+   held or said. Until it holds the slot that lets it in, it casts no vote, asks for none and decides
+   nothing.
+9. Once every failure is mended, every order finishes, every entry is committed and the device is
+   empty.
 
 ## Other rules
+- A peer is "responsive" if it was heard from in the last 20 ticks. So a cut link, heavy loss or a
+  delay of 20 or more can wake the device while both servers run, and an entry that's already on its
+  way may arrive after the peer is back.
+- "The remaining servers" are every server in the committed membership. A silent server counts until
+  it has been voted out.
+- To "lead" is to put new decisions in the log. A server that was removed while it was away doesn't
+  know that yet, so it may still ask for votes. Nothing new can come of it.
+- For a server that rejoins, "the whole committed log" is every slot before the one that lets it in.
+  It acts as a member once it has that slot too. If the other server dies before telling it, the log
+  waits for that server, which may have gone on alone.
+- Storage is measured in votes, entries and bytes of entry text, each at its own peak. The device
+  keeps whole entries, so that either server can recover them from it. An entry's length has no
+  fixed limit: the peak says what room the device needs.
+- Only the server that woke the device has to empty it. If that server's link to it stays cut, the
+  device keeps its vote though both servers have the entry, and `settle` gives up.
 - A leads at first. The lead changes only when the leader is voted out, and isn't handed back.
 - A server that's alone needs nobody, not even the device. If it fails, the log waits for it.
   It lets its peer back in only if it has heard from it in the last 20 ticks, and since it started.
@@ -48,12 +48,33 @@
 - An entry counts as committed once a quorum has voted for it, even if no server knows that yet.
 - The desk never crashes and its links can't be cut, but its messages can be lost, repeated or late.
 - A cut link or a stopped machine drops the messages that arrive meanwhile. Restarting a machine
-  that's running is a quick power cycle. Crashing a stopped one changes nothing.
+  that's running is a quick power cycle. Crashing a stopped one changes nothing, except that an order
+  that had stopped it won't start it again.
 - `settle` also waits for a change of membership that's under way, and for the two members to hear
   each other. Waiting longer then changes neither the log nor the device's votes, unless there's
   loss or a delay of 20 or more.
 - `settle` gives up when no entry has got any further for 1,000 ticks plus 20 times the delay, and
-  the timeline says so. That isn't an error.
+  the timeline says so. That isn't an error. It waits no longer under loss, so from a loss of about
+  80% it can give up with entries waiting, though a long `wait` would commit them.
+- A delay of more than 10,000 ticks is refused.
 - `--seed` on `random` chooses the script, and on `run` it chooses the network's luck.
 - Machines' names can be in either case, and `%` is optional. An entry is trimmed and can't be empty,
   and the report shows its control characters as U+FFFD.
+
+### Replacing a server
+- Orders go ahead once in each tick, after its messages have arrived and before the servers act.
+- For an order, a server is a member or is voted out by what's committed, whether or not it knows.
+- An order stops a running member only if the other server is a running member with the whole
+  committed log, the device is running, and the other server's link to the device isn't cut. The link
+  between the servers doesn't matter, and nor does loss.
+- A `restart` of a machine that an order has stopped starts it, and the order stops it again when
+  the log can spare it. A power cycle of another machine takes no time, so it starts nothing.
+- The swap is done on the spot, whatever links are cut. The other server saves that its peer is a new
+  machine, and from then on ignores what the old one sent. The new machine is told only which machine
+  it is, which its peer is, and how long the log was.
+- Slots from before the swap speak of the old machine. They never make the new one a member, or the
+  only member.
+- An order is done once the new machine holds the slot that lets it in, even if it has been voted out
+  again by then.
+- An order that's ignored still shows in the timeline.
+- `--replacements` adds its steps to the script that the same seed gives without it.
