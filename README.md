@@ -20,6 +20,8 @@ The first run prints [this report](examples/outage.out), which begins:
        48  the device forgets slot 1
        48  the device forgets slot 2
 
+`run --brief` leaves out the timeline and the device, so that runs can be compared.
+
 The same script and `--seed` give the same run. The exit code is 1 for a mistake in the script, 2 for
 a bad option or a file that can't be read, 3 if output was lost, and 141 if its reader stopped early,
 as `head` does.

@@ -12,14 +12,19 @@ data Options {
 }
 
 type Command =
-  | run(script: cli.File?)  // play a script, or standard input, and report what happened
-  | random(Storm)           // print a script of random failures and returns
+  | run(script: cli.File?, Run)  // play a script, or standard input, and report what happened
+  | random(Storm)                // print a script of random failures and returns
+
+data Run {
+  brief: Bool,  // leave out the timeline and the device, so that runs can be compared
+}
 
 data Storm {
   failures: u32 = 10,  // how many things go wrong
 }
 
 Options is cli.Cli { seed as "--seed N", command as "COMMAND" }
+Run is cli.Cli
 Storm is cli.Cli { failures as "--failures N" }
 
 type BadLine { number: Int, problem: script.Problem }
@@ -35,7 +40,7 @@ fn read_script(file: cli.File?) -> List<Step> {
   steps
 }
 
-fn play(file: cli.File?, seed: u64) -> u8 {
+fn play(file: cli.File?, seed: u64, is_brief: Bool) -> u8 {
   steps = read_script(file) catch e {
     return match e {
       BadLine(bad) => io.report(1, "spare: line {bad.number}: {bad.problem.message}")
@@ -43,7 +48,8 @@ fn play(file: cli.File?, seed: u64) -> u8 {
     }
   }
 
-  print(add => add(report.render(Simulation.play(seed, steps))))
+  run = Simulation.play(seed, steps)
+  print(add => add(if is_brief { report.brief(run) } else { report.render(run) }))
 }
 
 fn print(fill: fn(fn([u8]) fails io.Error) fails io.Error) -> u8 {
@@ -54,7 +60,7 @@ fn print(fill: fn(fn([u8]) fails io.Error) fails io.Error) -> u8 {
 fn main() -> u8 {
   options = cli.read<Options>("spare") catch e { return cli.report(e) }
   match options.command {
-    :run(file) => play(file, options.seed)
+    :run(file, Run { brief }) => play(file, options.seed, brief)
     :random(Storm { failures }) => {
       print(add => storm.each_step(options.seed, failures, step => add("{script.line_of(step)}\n")))
     }

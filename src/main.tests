@@ -32,6 +32,25 @@ test "the report shows the log, the memberships and what's still waiting" with s
   })
 }
 
+test "a brief report has just the log, the memberships and the servers" with scenarios {
+  with_tool(() => {
+    expect run_command(each("run --brief script", "run script --brief")) == CommandResult {
+      stdout: """
+        Log: 1 committed, 0 waiting
+          1. [slot 0] Pump 2 greased
+
+        Memberships
+          from slot 0: A and B, led by A
+
+        Servers
+          A: up, leader, holds 1 of 1 slot
+          B: up, follower, holds 1 of 1 slot
+
+        """,
+    }
+  })
+}
+
 test "the report shows a vote that's stranded on a stopped device" with scenarios {
   input = "delay 1\ncrash B\nlog pump\nwait 27\ncrash device\nlog valve\n"
   with_tool(() => {

@@ -5,9 +5,10 @@ import ./protocol { Batch, Decree, Membership, Side }
 import ./script
 import ./simulation { Simulation }
 
-pub fn render(run: Simulation) -> Text {
-  [timeline(run), log(run), memberships(run), servers(run), device(run)].join("\n")
-}
+pub fn render(run: Simulation) -> Text { [timeline(run), brief(run), device(run)].join("\n") }
+
+// The sections that say where a run ended up.
+pub fn brief(run: Simulation) -> Text { [log(run), memberships(run), servers(run)].join("\n") }
 
 fn timeline(run: Simulation) -> Text {
   width = "{run.now}".size
