@@ -101,7 +101,7 @@ pub spec fn Cluster.leaves_device_alone(self) -> Bool {
 
 // This message is on its way to the server, from its peer.
 pub spec fn Cluster.is_word_for(self, side: Side, id: Int) -> Bool {
-  0 <= id < @sent_count and @wire.get(id) is some(:to_peer(to, _, _)) and to == side
+  0 <= id < @sent_count and @wire.get(id) is some(:to_peer(to, _, _, _)) and to == side
 }
 
 pub spec fn Cluster.keeps_wire_of(self, before: Cluster) -> Bool {
@@ -152,6 +152,13 @@ pub fn Cluster.restart(edit self, side: Side) {
   @step_server(side, :restart)
 }
 
+// Destroys a removed server's disk, and puts a blank machine in its place.
+pub fn Cluster.replace(edit self, side: Side) {
+  proved require @server(side.other()).is_sole_member()
+
+  if side is :a { @a = @b.replace_peer() } else { @b = @a.replace_peer() }
+}
+
 pub fn Cluster.perform(edit self, side: Side, duty: Duty) { @step_server(side, :duty(duty)) }
 
 // Hands a message to its recipient. It stays on the wire until it's discarded.
@@ -160,7 +167,7 @@ pub fn Cluster.deliver(edit self, id: Size) {
 
   message = copy @wire[id]
   match message {
-    :to_peer(to, _, _) | :from_device(to, _, _) | :submit(to, _) => {
+    :to_peer(to, _, _, _) | :from_device(to, _, _) | :submit(to, _) => {
       @step_server(to, :message(message))
     }
     :to_device(from, released, note) => @step_device(from, released, note)
@@ -181,7 +188,7 @@ fn Cluster.step_server(edit self, side: Side, input: Input) {
   claim @keeps_wire_of(old self) and @device == old @device
   claim @silence(side.other()) == old @silence(side.other())
   claim @silence(side) == match input {
-    :message(:to_peer(_, _, _)) | :restart => 0
+    :message(:to_peer(_, _, _, _)) | :restart => 0
     :duty(:keep_time) => max(old @silence(side), min(old @silence(side) + 1, 20))
     else => old @silence(side)
   }

@@ -70,7 +70,7 @@ test "an entry whose receipt is lost is logged once" {
 
 fn Cluster.memberships(self) -> List<Membership> { @committed.map(decree => decree.membership) }
 
-fn is_between_servers(message: Message) -> Bool { message is :to_peer(_, _, _) }
+fn is_between_servers(message: Message) -> Bool { message is :to_peer(_, _, _, _) }
 
 fn is_for_device(message: Message) -> Bool { message is :to_device(_, _, _) }
 
@@ -128,7 +128,8 @@ test "when both servers have proposed for a slot, the later proposal stands" {
 
   // A is told no outcome. It bids again, and finds B's proposal in B's promise.
   cluster.run(50, Side.all, message => {
-    is_between_servers(message) and message is not :to_peer(:a, _, :accept(_, _) | :outcome(_, _))
+    is_between_servers(message)
+      and message is not :to_peer(:a, _, _, :accept(_, _) | :outcome(_, _))
   })
 
   expect cluster.a.disk.proposal?.decree == cluster.committed[0]
@@ -252,7 +253,7 @@ test "a server that's heard but lacks part of the log stays out, and doesn't hol
   var cluster = Cluster.new()
   cluster.run(50, [:a], _ => true)
   for number in 0..20 { cluster.write("{number}") }
-  cluster.run(200, Side.all, message => message is not :to_peer(:b, _, _))
+  cluster.run(200, Side.all, message => message is not :to_peer(:b, _, _, _))
   expect cluster.desk.confirmed == 20
   expect cluster.memberships().all(membership => membership == :alone(:a))
 }
@@ -261,9 +262,9 @@ test "while a removed server is heard but behind, a batch is committed every 16 
   var cluster = Cluster.new()
   cluster.run(50, [:a], _ => true)
   for number in 0..100 { cluster.write("{number}") }
-  cluster.run(5, Side.all, message => message is not :to_peer(:b, _, _))
+  cluster.run(5, Side.all, message => message is not :to_peer(:b, _, _, _))
   before = cluster.committed.size
-  cluster.run(16 * 17, Side.all, message => message is not :to_peer(:b, _, _))
+  cluster.run(16 * 17, Side.all, message => message is not :to_peer(:b, _, _, _))
   expect cluster.committed.size == before + 17
 }
 
@@ -280,7 +281,7 @@ test "a server that hears of a slot it lacks, and then nothing more, still takes
   cluster.write("pump")
 
   // B votes for the entry, but A gets only a heartbeat that says how long B's log is.
-  cluster.run(2, Side.all, message => message is not :to_peer(:a, _, _))
+  cluster.run(2, Side.all, message => message is not :to_peer(:a, _, _, _))
   cluster.run(30, [:b], message => not is_for_device(message))
   heartbeat = cluster.sent_count
   cluster.perform(:b, :update_peer)
@@ -289,6 +290,90 @@ test "a server that hears of a slot it lacks, and then nothing more, still takes
 
   cluster.run(50, [:a], _ => true)
   expect cluster.entries_of(:a) == ["pump"] and cluster.memberships() == [:both(:a), :alone(:a)]
+}
+
+// Has the other server vote this one out, and swaps it for a new machine.
+fn Cluster.swap(edit self, side: Side) {
+  @run(50, [side.other()], _ => true)
+  @replace(side)
+}
+
+test "a new machine starts blank, copies the log, rejoins, and can then take over" {
+  side = each(Side.all)
+  var cluster = Cluster.new()
+  for number in 0..300 { cluster.write("{number}") }
+  cluster.run(200, Side.all, _ => true)
+  cluster.swap(side)
+  expect cluster.server(side).disk.log.is_empty() and cluster.committed.size == 76
+
+  cluster.run_both()
+  expect cluster.memberships()[75..] == [:alone(side.other()), :both(side.other())]
+  expect cluster.server(side).disk.log == cluster.committed
+
+  cluster.write("last")
+  cluster.run(50, [side], _ => true)
+  expect cluster.entries_of(side) == cluster.desk.entries
+}
+
+test "a new machine isn't let in on the old one's word, whenever that arrives" {
+  is_late = each(true, false)
+  var cluster = Cluster.new()
+
+  // B learns of its removal from the device, and says that it holds the whole log.
+  cluster.run(50, [:a], message => message is not :to_device(_, _, :status))
+  cluster.write("pump")
+  cluster.run(50, [:b], message => message is not :submit(_, _))
+  expect cluster.b.disk.log == cluster.committed
+  word = cluster.sent_count
+  cluster.perform(:b, :update_peer)
+
+  if not is_late { cluster.deliver(word) }
+  cluster.replace(:b)
+  if is_late { cluster.deliver(word) }
+  cluster.perform(:a, :drive)
+  expect cluster.memberships() == [:alone(:a)]
+
+  cluster.run_both()
+  expect cluster.entries_of(:b) == ["pump"] and cluster.membership() == :both(:a)
+}
+
+test "a new machine gives no promise or vote that the old one was asked for" {
+  var cluster = Cluster.new()
+  cluster.swap(:b)
+  decree = Decree { batch: protocol.Batch { after: 0, entries: ["pump"] }, membership: :both(:a) }
+  request: Note = each(Note.prepare(0, 1), :accept(0, protocol.Proposal { ballot: 0, decree }))
+  var machine = copy cluster.b
+  expect machine.react(:message(:to_peer(:b, 0, 0, request))) is none
+  expect machine.disk == cluster.b.disk
+}
+
+test "a blank machine doesn't take itself for the first leader, or wake the device" {
+  var cluster = Cluster.new()
+  cluster.swap(:a)
+  cluster.write("pump")
+  cluster.run(100, [:a], message => {
+    expect message is :submit(_, _) | :receipt(_, _)
+    true
+  })
+
+  expect cluster.a.disk.proposal is none and cluster.a.disk.promised == 0
+}
+
+test "a new machine decides nothing from a slot in which the old one was alone" {
+  var cluster = Cluster.new()
+  for number in 0..300 { cluster.write("{number}") }
+  cluster.run(200, [:b], _ => true)
+  cluster.run_both()
+  cluster.swap(:b)
+
+  // It gets the first 64 slots, and no more.
+  cluster.run(5, Side.all, message => message is not :to_peer(:b, _, _, :outcome(1..=99, _)))
+  expect cluster.b.disk.log.size == 64 and cluster.b.disk.membership() == :alone(:b)
+  expect not cluster.b.is_sole_member()
+
+  cluster.write("pump")
+  cluster.run(100, [:b], _ => true)
+  expect cluster.b.disk.log.size == 64
 }
 
 // Takes steps at random, and checks each rule in NOTES.md from the outside after every one.
@@ -343,7 +428,7 @@ fn Adversary.move_a_message(edit self) {
   reach = if @rng.below(6) == 0 { @cluster.sent_count } else { min(4, @cluster.sent_count) }
   id = @cluster.sent_count - 1 - @rng.below(reach)
   message = @cluster.wire.get(id) else return
-  if message is :to_peer(to, _, _) {
+  if message is :to_peer(to, _, _, _) {
     @silence[Int(to)] = 0
     @has_heard[Int(to)] = true
   }

@@ -24,7 +24,7 @@ pub spec fn is_excerpt(log: [Decree], slot: Int, decrees: [Decree]) -> Bool {
 }
 
 pub spec fn note_in(input: Input) -> Note {
-  if input is :message(:to_peer(_, _, note) | :from_device(_, _, note)) { note } else { :status }
+  if input is :message(:to_peer(_, _, _, note) | :from_device(_, _, note)) { note } else { :status }
 }
 
 pub spec fn is_server_move(
@@ -34,7 +34,7 @@ pub spec fn is_server_move(
   input: Input,
   offer: Batch?,
 ) -> Bool {
-  is_told = input is :message(:to_peer(_, saved, _)) and after.peer_saved == saved
+  is_told = input is :message(:to_peer(_, _, saved, _)) and after.peer_saved == saved
   (after.peer_saved == before.peer_saved or is_told)
     and (holds_on(before, after)
       or proposes(side, before, after, note_in(input), offer)
@@ -118,7 +118,7 @@ pub spec fn decides_alone(side: Side, before: Disk, after: Disk, offer: Batch?) 
 // A server says only what's on its disk.
 pub spec fn server_may_send(side: Side, disk: Disk, message: Message) -> Bool {
   match message {
-    :to_peer(to, saved, note) => to != side and saved == disk.log.size and is_on_disk(disk, note)
+    :to_peer(to, _, saved, note) => to != side and saved == disk.log.size and is_on_disk(disk, note)
     :to_device(from, released, note) => {
       is_alone = voters(disk.log, disk.log.size) == :alone(side)
       from == side

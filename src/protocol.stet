@@ -16,6 +16,9 @@ pub fn Side.other(self) -> Side {
   if self is :a { :b } else { :a }
 }
 
+// Tells apart the machines that have been one server, by how many came before each.
+pub type Generation = Size
+
 // With both servers in, a quorum is any two of them and the device. A server that's alone is a
 // quorum by itself.
 pub type Membership = both(leader: Side) | alone(Side)
@@ -80,8 +83,8 @@ pub type Note =
   | outcome(slot: Size, decrees: List<Decree>)  // the decrees from this slot on
 
 pub type Message =
-  // `saved` is the size of the sender's log.
-  | to_peer(to: Side, saved: Size, note: Note)
+  // `generation` is the sender's, and `saved` is the size of its log.
+  | to_peer(to: Side, generation: Generation, saved: Size, note: Note)
   // Every remaining server has saved the slots below `released`.
   | to_device(from: Side, released: Size, note: Note)
   // The device has forgotten the slots below `forgotten`.
@@ -96,15 +99,15 @@ pub type Node = server(Side) | device | desk
 pub fn Message.ends(self) -> (Node, Node) {
   claim (result.0 == :device) == (self is :from_device(_, _, _))
   claim (result.1 == :device) == (self is :to_device(_, _, _))
-  claim if self is :to_peer(to, _, _) | :from_device(to, _, _) | :submit(to, _) {
+  claim if self is :to_peer(to, _, _, _) | :from_device(to, _, _) | :submit(to, _) {
     result.1 == :server(to)
   }
 
   claim if self is :to_device(from, _, _) | :receipt(from, _) { result.0 == :server(from) }
-  claim if self is :to_peer(_, _, _) { result.0 is :server(_) and result.0 != result.1 }
+  claim if self is :to_peer(_, _, _, _) { result.0 is :server(_) and result.0 != result.1 }
 
   match self {
-    :to_peer(to, _, _) => (:server(to.other()), :server(to))
+    :to_peer(to, _, _, _) => (:server(to.other()), :server(to))
     :to_device(from, _, _) => (:server(from), :device)
     :from_device(to, _, _) => (:device, :server(to))
     :submit(to, _) => (:desk, :server(to))

@@ -153,7 +153,7 @@ spec fn World.slot_is_sound(self, slot: Int) -> Bool {
 // What the message says is true, and will stay so, however late it arrives.
 pub spec fn World.bears_out(self, message: Message) -> Bool {
   match message {
-    :to_peer(to, saved, note) => saved <= @saved(to.other()) and @server_said(to.other(), note)
+    :to_peer(to, _, saved, note) => saved <= @saved(to.other()) and @server_said(to.other(), note)
     :to_device(from, released, note) => @is_released(released) and @server_said(from, note)
     :from_device(_, _, note) => @device_said(note)
     :submit(_, batch) => @was_written(batch)

@@ -3,7 +3,7 @@
 // A server takes one input at a time, and sends at most one message for it. Its
 // disk is saved before that message leaves.
 import ./moves
-import ./protocol { Ballot, Batch, Decree, Membership, Message, Note, Proposal, Side }
+import ./protocol { Ballot, Batch, Decree, Generation, Membership, Message, Note, Proposal, Side }
 import ./storage
 
 // A peer that has been silent for this long is unresponsive.
@@ -26,6 +26,11 @@ pub data Disk {
   proposal: Proposal? = none,  // this server's latest
   peer_saved: Size = 0,        // the peer's log is at least this long
   device_asked: Size = 0,      // this server has asked the device only about slots below this one
+  generation: Generation = 0,
+  peer_generation: Generation = 0,
+  // A new machine is let in by this slot or a later one, since the earlier slots speak of the old
+  // machine. This is none once it holds the slot that lets it in.
+  joins_from: Size? = none,
 }
 
 // What a crash wipes out.
@@ -49,6 +54,27 @@ pub fn Server.new(side: Side) -> Server { Server { side, disk: Disk {}, memory: 
 pub fn Disk.membership(self) -> Membership { protocol.membership_at(@log, @log.size) }
 
 pub fn Disk.entry_count(self) -> Size { protocol.entries_before(@log, @log.size) }
+
+pub fn Disk.is_new(self) -> Bool { @joins_from is not none }
+
+// Says whether the server has saved that it's the only member. A new machine may have copied as far
+// as a slot that says so, but that was said of the old one.
+pub fn Server.is_sole_member(self) -> Bool {
+  not @disk.is_new() and @disk.membership() == :alone(@side)
+}
+
+// Gives up on the peer's machine and all that it said, and returns the blank one that replaces it.
+pub fn Server.replace_peer(edit self) -> Server {
+  @disk.peer_generation += 1
+  @disk.peer_saved = 0
+  disk = Disk {
+    generation: @disk.peer_generation,
+    peer_generation: @disk.generation,
+    joins_from: @disk.log.size,
+  }
+
+  Server { side: @side.other(), disk, memory: Memory {} }
+}
 
 // The slots below this one have been saved by every remaining server.
 fn Server.released(self) -> Size {
@@ -84,7 +110,7 @@ pub fn Server.react(edit self, input: Input) -> Message? {
   // The device is sent nothing but leave to forget, until 20 ticks pass with no word from the peer.
   claim if result is some(:to_device(_, _, note)) { note is :status or @memory.silence >= 20 }
   claim @memory.silence == match input {
-    :message(:to_peer(_, _, _)) | :restart => 0
+    :message(:to_peer(_, _, _, _)) | :restart => 0
     :duty(:keep_time) => max(old @memory.silence, min(old @memory.silence + 1, 20))
     else => old @memory.silence
   }
@@ -94,7 +120,7 @@ pub fn Server.react(edit self, input: Input) -> Message? {
     @disk.device_asked == 0 and result is not some(:to_device(_, _, _))
   }
 
-  claim if input is :duty(:update_peer) { result is some(:to_peer(to, _, _)) and to != @side }
+  claim if input is :duty(:update_peer) { result is some(:to_peer(to, _, _, _)) and to != @side }
 
   // It never asks the device to hold a second batch.
   claim if storage.knows_peer_is_level(old @disk)
@@ -106,8 +132,10 @@ pub fn Server.react(edit self, input: Input) -> Message? {
   match input {
     :duty(duty) => @perform(duty)
     :message(:submit(_, batch)) => @hear_desk(batch)
-    :message(:to_peer(_, saved, note)) => @hear_peer(saved, note)
-    :message(:from_device(_, forgotten, note)) => @hear_device(forgotten, note)
+    :message(:to_peer(_, generation, saved, note)) => {
+      if generation == @disk.peer_generation { @hear_peer(saved, @heeded(note)) } else { none }
+    }
+    :message(:from_device(_, forgotten, note)) => @hear_device(forgotten, @heeded(note))
     :message(:to_device(_, _, _) | :receipt(_, _)) => panic("that message isn't for a server")
     :restart => {
       @memory = Memory {}
@@ -127,6 +155,12 @@ fn Server.perform(edit self, duty: Duty) -> Message? {
     :update_peer => @to_peer(@news())
     :release_device => @release_device()
   }
+}
+
+// A new machine only copies the log. Anything else was meant for the old machine, whose promises
+// and votes it doesn't have.
+fn Server.heeded(self, note: Note) -> Note {
+  if @disk.is_new() and note is not :outcome(_, _) { :status } else { note }
 }
 
 fn Server.hear_desk(edit self, batch: Batch) -> Message {
@@ -163,7 +197,9 @@ fn Server.hear_answer(edit self, note: Note) -> Message? {
   none
 }
 
-fn Server.to_peer(self, note: Note) -> Message { :to_peer(@side.other(), @disk.log.size, note) }
+fn Server.to_peer(self, note: Note) -> Message {
+  :to_peer(@side.other(), @disk.generation, @disk.log.size, note)
+}
 
 // Asks for the promise or the vote that completes a quorum. The device is only a stand-in.
 fn Server.ask(edit self, note: Note) -> Message {
@@ -188,6 +224,8 @@ fn Server.news(self) -> Note {
 
 // Works on the open slot, if there's anything to decide.
 fn Server.drive(edit self) -> Message? {
+  if @disk.is_new() { return none }
+
   // The device forgets only what every member has saved, so this server must have been removed.
   if @memory.device_forgotten > @disk.log.size { return none }
   match @disk.membership() {
@@ -300,8 +338,16 @@ fn Server.learn(edit self, slot: Size, decrees: [Decree]) {
 
 // Adds to the log, which opens a new slot.
 fn Server.commit(edit self, decrees: [Decree]) {
+  if @is_let_in_by(decrees) { @disk.joins_from = none }
   @disk.log.extend(decrees)
   @disk.promised = 0
   @disk.proposal = none
   @memory.wait = 0
+}
+
+// Says whether one of these decrees, which come next in the log, lets a new machine in.
+fn Server.is_let_in_by(self, decrees: [Decree]) -> Bool {
+  first_slot = @disk.joins_from else return false
+  last = decrees.find_last_where(decree => decree.membership.has(@side)) else return false
+  @disk.log.size + last >= first_slot
 }

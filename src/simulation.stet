@@ -263,7 +263,7 @@ fn Simulation.is_news(self, message: Message) -> Bool {
     // A removed server would learn a slot.
     :from_device(to, _, :outcome(slot, _)) => slot == @cluster.server(to).disk.log.size
     // A lone server would let its peer back in, though the peer has stopped since it sent this.
-    :to_peer(to, saved, _) =>
+    :to_peer(to, _, saved, _) =>
       @cluster.membership() == :alone(to) and saved == @cluster.committed.size
     else => false
   }

@@ -47,7 +47,7 @@ pub spec fn knows_peer_is_level(disk: Disk) -> Bool {
 pub spec fn spares_device(message: Message) -> Bool {
   match message {
     :to_device(_, released, note) => clears_the_way(released, note)
-    :to_peer(_, saved, :promise(slot, _, _)) => saved >= slot
+    :to_peer(_, _, saved, :promise(slot, _, _)) => saved >= slot
     :from_device(_, _, :promise(_, _, earlier)) => earlier is none
     else => true
   }
