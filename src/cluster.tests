@@ -382,10 +382,38 @@ type Adversary {
   rng: random.Rng,
   silence: [Int; 2] = [0, 0],  // each server's ticks since it started or heard from the other
   has_heard: [Bool; 2] = [false, false],  // from the other, since it started
+  swaps: Bool = false,  // whether it replaces machines
+  first_id: [Size; 2] = [0, 0],  // a server's earlier messages came from an old machine
+  swapped_at: [Size?; 2] = [none, none],  // the log's length when each was last replaced
+}
+
+// Says whether the server is a new machine that lacks the slot that lets it in.
+fn Adversary.is_new(self, side: Side) -> Bool {
+  start = @swapped_at[Int(side)] else return false
+  log = @cluster.server(side).disk.log
+  log.size <= start or log[start..].all(decree => decree.membership == :alone(side.other()))
+}
+
+fn Adversary.swap(edit self, side: Side) {
+  if not @cluster.server(side.other()).is_sole_member() { return }
+
+  // Mostly leaves a new machine time to get in.
+  if @is_new(side) and @rng.below(20) > 0 { return }
+
+  @cluster.replace(side)
+  expect @cluster.server(side).disk.log.is_empty()
+  expect @cluster.server(side.other()).disk.log == @cluster.committed
+  @silence[Int(side)] = 0
+  @has_heard = [false, false]
+  @first_id[Int(side)] = @cluster.sent_count
+  @swapped_at[Int(side)] = @cluster.committed.size
 }
 
 fn Adversary.step(edit self) {
+  if @swaps and @rng.below(30) == 0 { @swap(Side.all[@rng.below(2)]) }
+
   before = copy @cluster
+  newcomers = Side.all.filter(each => @is_new(each))
   side = Side.all[@rng.below(2)]
   match @rng.below(100) {
     0 => {
@@ -420,6 +448,8 @@ fn Adversary.step(edit self) {
   check_log(before, @cluster)
   check_device(before, @cluster)
   check_members(before, @cluster)
+  for newcomer in newcomers { check_newcomer(before, @cluster, newcomer) }
+  expect Side.all.all(each => @cluster.server(each).disk.is_new() == @is_new(each))
 }
 
 // Mostly picks a recent message, so that ballots finish, but any message ever sent may turn up.
@@ -428,7 +458,7 @@ fn Adversary.move_a_message(edit self) {
   reach = if @rng.below(6) == 0 { @cluster.sent_count } else { min(4, @cluster.sent_count) }
   id = @cluster.sent_count - 1 - @rng.below(reach)
   message = @cluster.wire.get(id) else return
-  if message is :to_peer(to, _, _, _) {
+  if message is :to_peer(to, _, _, _) and id >= @first_id[Int(to.other())] {
     @silence[Int(to)] = 0
     @has_heard[Int(to)] = true
   }
@@ -487,14 +517,27 @@ fn check_members(before: Cluster, after: Cluster) {
   }
 }
 
-fn abused_cluster(seed: Int, steps: Int) -> Cluster {
-  var adversary = Adversary { cluster: Cluster.new(), rng: random.new(seed) }
+// A new machine takes no part in deciding a slot.
+fn check_newcomer(before: Cluster, after: Cluster, side: Side) {
+  disk = after.server(side).disk
+  expect disk.promised == 0 and disk.proposal is none
+  expect disk.log == before.server(side).disk.log or after.committed == before.committed
+  for id in before.sent_count..after.sent_count {
+    message = after.wire[id]
+    if message.ends().0 == :server(side) {
+      expect message is :receipt(_, _) | :to_peer(_, _, _, :status | :outcome(_, _))
+    }
+  }
+}
+
+fn abused_cluster(seed: Int, steps: Int, swaps: Bool = false) -> Cluster {
+  var adversary = Adversary { cluster: Cluster.new(), rng: random.new(seed), swaps }
   for _ in 0..steps { adversary.step() }
   adversary.cluster
 }
 
 test "no order of events breaks a rule, and everything recovers afterward" (seed: Int) {
-  var cluster = abused_cluster(seed, 600)
+  var cluster = abused_cluster(seed, 600, swaps: each(false, true))
   cluster.run(150, Side.all, _ => true)
   expect cluster.entries_of(:a) == cluster.desk.entries
   expect cluster.a.disk.log == cluster.committed and cluster.b.disk.log == cluster.committed
@@ -504,12 +547,13 @@ test "no order of events breaks a rule, and everything recovers afterward" (seed
 
 test "after any order of events, a member can carry on with just the device" (seed: Int) {
   side = each(Side.all)
-  var cluster = abused_cluster(seed, 300)
+  var cluster = abused_cluster(seed, 300, swaps: each(false, true))
   cluster.run(200, [side], _ => true)
 
   // It has to wait if it was voted out, or was let back in but never told.
   if latest_members(cluster.committed).has(side)
-      and cluster.server(side).disk.membership().has(side) {
+      and cluster.server(side).disk.membership().has(side)
+      and not cluster.server(side).disk.is_new() {
     expect latest_members(cluster.committed) == [side]
     expect cluster.entries_of(side) == cluster.desk.entries
   }
@@ -518,4 +562,9 @@ test "after any order of events, a member can carry on with just the device" (se
 test "the adversary gets far enough to matter" {
   memberships = abused_cluster(1, 3000).memberships()
   expect [Membership.alone(:a), :alone(:b), :both(:a), :both(:b)].all(each => memberships.has(each))
+}
+
+test "the adversary often gets as far as replacing both servers" {
+  clusters = List.filled_by(10, seed => abused_cluster(seed, 3000, swaps: true))
+  expect clusters.count(each => each.a.disk.generation > 0 and each.b.disk.generation > 0) >= 5
 }
