@@ -11,6 +11,7 @@ pub type Event =
   | device_voted(slot: Size)
   | device_forgot(slot: Size)
   | new_membership(slot: Size, membership: Membership)
+  | replaced(Side)
   | stalled
 
 // What the device holds, besides a few numbers for each of its two slots.
@@ -61,6 +62,10 @@ pub fn Journal.watch_servers(edit self, now: Size, cluster: Cluster) {
     @heard_peer[Int(side)] = hears_peer
   }
 
+  @watch_log(now, cluster)
+}
+
+pub fn Journal.watch_log(edit self, now: Size, cluster: Cluster) {
   for slot in @slots_seen..cluster.committed.size {
     membership = cluster.committed[slot].membership
     if membership != protocol.membership_at(cluster.committed, slot) {

@@ -152,3 +152,153 @@ test "the README's example prints its report" with scenarios {
       == CommandResult { stdout: outage_report.utf8_lossy() }
   })
 }
+
+fn expect_report(command: Str, input: Str, report: Str) {
+  with_tool(() => {
+    expect run_command(command, input: input) == CommandResult { stdout: report }
+  })
+}
+
+test "a dead server is replaced, and the new machine can take over" with scenarios {
+  input = """
+    log Pump 2: seal replaced
+    settle
+    crash B
+    settle
+    log Crane: cable inspected
+    settle
+    replace B
+    settle
+    crash A
+    settle
+    log Flare: igniter tested
+    """
+
+  expect_report("run --brief", input, """
+    Log: 3 committed, 0 waiting
+      1. [slot 0] Pump 2: seal replaced
+      2. [slot 2] Crane: cable inspected
+      3. [slot 5] Flare: igniter tested
+
+    Memberships
+      from slot 0: A and B, led by A
+      from slot 2: A alone
+      from slot 4: A and B, led by A
+      from slot 5: B alone
+
+    Servers
+      A: down, removed, holds 4 of 6 slots
+      B: up, leader, holds 6 of 6 slots
+
+    Replacements
+      B: done
+
+    """)
+}
+
+test "a new machine that's cut off stays blank" with scenarios {
+  input = """
+    log Pump 2: seal replaced
+    settle
+    crash B
+    settle
+    cut A B
+    replace B
+    log Crane: cable inspected
+    """
+
+  expect_report("run --brief", input, """
+    Log: 2 committed, 0 waiting
+      1. [slot 0] Pump 2: seal replaced
+      2. [slot 2] Crane: cable inspected
+
+    Memberships
+      from slot 0: A and B, led by A
+      from slot 2: A alone
+
+    Servers
+      A: up, leader, holds 3 of 3 slots
+      B: up, removed, holds 0 of 3 slots
+
+    Replacements
+      B: copying
+
+    """)
+}
+
+test "no disk is destroyed while the only member is down" with scenarios {
+  input = """
+    log Pump 2: seal replaced
+    settle
+    crash B
+    settle
+    log Crane: cable inspected
+    settle
+    crash A
+    restart B
+    replace A
+    replace B
+    log Flare: igniter tested
+    """
+
+  expect_report("run --brief", input, """
+    Log: 2 committed, 1 waiting
+      1. [slot 0] Pump 2: seal replaced
+      2. [slot 2] Crane: cable inspected
+      waiting: Flare: igniter tested
+
+    Memberships
+      from slot 0: A and B, led by A
+      from slot 2: A alone
+
+    Servers
+      A: down, leader, holds 3 of 3 slots
+      B: up, removed, holds 1 of 3 slots
+
+    Replacements
+      A: waiting
+      B: waiting
+
+    """)
+}
+
+test "settling waits for an order, and gives up as usual" with scenarios {
+  input = """
+    crash A
+    crash B
+    replace b
+    """
+
+  expect_report("run", input, """
+    Timeline: 1,060 ticks
+         0  > crash A
+         0  > crash B
+         0  > replace B
+      1060  gave up waiting for the cluster to settle
+
+    Log: 0 committed, 0 waiting
+
+    Memberships
+      from slot 0: A and B, led by A
+
+    Servers
+      A: down, leader, holds 0 of 0 slots
+      B: down, follower, holds 0 of 0 slots
+
+    Replacements
+      B: waiting
+
+    Device: up
+      received: 0 messages, carrying 0 entries
+      peak storage: 0 votes, 0 entries, 0 bytes of text
+      storage now: 0 votes, 0 entries, 0 bytes of text
+
+    """)
+}
+
+test "the device can't be replaced" with scenarios {
+  with_tool(() => {
+    expect run_command("run", input: "log Pump 2: seal replaced\nreplace device\n")
+      == CommandResult { exit_code: 1, stderr: "spare: line 2: expected A or B\n" }
+  })
+}

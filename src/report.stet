@@ -8,7 +8,11 @@ import ./simulation { Simulation }
 pub fn render(run: Simulation) -> Text { [timeline(run), brief(run), device(run)].join("\n") }
 
 // The sections that say where a run ended up.
-pub fn brief(run: Simulation) -> Text { [log(run), memberships(run), servers(run)].join("\n") }
+pub fn brief(run: Simulation) -> Text {
+  var sections: List<Text> = [log(run), memberships(run), servers(run)]
+  if not run.orders.given.is_empty() { sections.push(replacements(run)) }
+  sections.join("\n")
+}
 
 fn timeline(run: Simulation) -> Text {
   width = "{run.now}".size
@@ -28,6 +32,7 @@ fn narrate(event: Event, committed: [Decree]) -> Text {
     :device_forgot(slot) => "the device forgets slot {slot}"
     :new_membership(slot, :alone(member)) => "slot {slot} removes {member.other().label}"
     :new_membership(slot, :both(leader)) => "slot {slot} lets {leader.other().label} rejoin"
+    :replaced(side) => "{side.label} is replaced"
     :stalled => "gave up waiting for the cluster to settle"
   }
 }
@@ -94,6 +99,15 @@ fn servers(run: Simulation) -> Text {
 
     saved = run.cluster.server(side).disk.log.size.with_commas()
     text.add("  {side.label}: {power}, {role}, holds {saved} of {slots}\n")
+  }
+
+  text
+}
+
+fn replacements(run: Simulation) -> Text {
+  var text = "Replacements\n"
+  for index, side in run.orders.given {
+    text.add("  {side.label}: {run.orders.stage(index, run.cluster).name}\n")
   }
 
   text

@@ -2,6 +2,7 @@
 import ./cluster { Cluster }
 import ./journal { Journal }
 import ./network { Network }
+import ./orders { Orders }
 import ./protocol { Message, Node, Side }
 import ./script { Step }
 import ./server { Duty }
@@ -12,6 +13,7 @@ pub type Simulation {
   pub readonly cluster: Cluster,
   pub readonly now: Size = 0,
   pub readonly journal: Journal,
+  pub readonly orders: Orders,
   network: Network,
   down: Set<Node> = Set(),
   cuts: Set<(Node, Node)> = Set(),  // each in both directions
@@ -22,7 +24,12 @@ pub type Simulation {
   claim @journal.peak.votes <= 2 and @journal.peak.entries <= 4
 
 fn Simulation.new(seed: u64) -> Simulation {
-  Simulation { cluster: Cluster.new(), journal: Journal.new(), network: Network.new(seed) }
+  Simulation {
+    cluster: Cluster.new(),
+    journal: Journal.new(),
+    orders: Orders.new(),
+    network: Network.new(seed),
+  }
 }
 
 // The step leaves both servers up and their link whole, with no loss and no delay of 20 or more.
@@ -30,6 +37,7 @@ pub spec fn is_harmless(step: Step) -> Bool {
   match step {
     :crash(node) => node is not :server(_)
     :cut(one, other) => one is not :server(_) or other is not :server(_)
+    :replace(_) => false
     :loss(percent) => percent == 0
     :delay(ticks) => ticks < 20
     :log(_) | :restart(_) | :heal(_, _) | :duplicates(_) | :wait(_) | :settle => true
@@ -100,6 +108,7 @@ fn Simulation.apply(edit self, step: Step) {
       _ = @down.swap_remove(node)
       if node is :server(side) { @cluster.restart(side) }
     }
+    :replace(side) => @orders.give(side, @cluster)
     :cut(one, other) => @cuts.extend([(one, other), (other, one)])
     :heal(one, other) => @cuts.retain(link => link != (one, other) and link != (other, one))
     :loss(percent) => @network.loss = percent
@@ -122,7 +131,12 @@ fn Simulation.tick(edit self) {
 
   @now += 1
   first_id = @cluster.sent_count
+
+  // The orders answer the script's last step before a message can overtake it, and they see what a
+  // server has learned before it can act on that.
+  @advance_orders()
   @take_arrivals()
+  @advance_orders()
   spec heard = self
   @give_turn(:a)
   @give_turn(:b)
@@ -143,6 +157,29 @@ fn Simulation.tick(edit self) {
 
   // The new heartbeats will be in time even for a server that has only just heard one.
   prove if old @is_calm(old @now) { @will_hear(:a, @now + 19) and @will_hear(:b, @now + 19) }
+}
+
+fn Simulation.advance_orders(edit self) {
+  if @orders.waiting.is_empty() { return }
+
+  // The timeline shows a change of membership before what an order does about it.
+  @journal.watch_log(@now, @cluster)
+  for side in copy @orders.waiting {
+    if @can_swap(side) { @swap(side) }
+  }
+}
+
+fn Simulation.can_swap(self, side: Side) -> Bool {
+  @is_up(:server(side.other())) and @cluster.server(side.other()).is_sole_member()
+}
+
+fn Simulation.swap(edit self, side: Side) {
+  proved require @can_swap(side)
+
+  @cluster.replace(side)
+  _ = @down.swap_remove(:server(side))
+  @orders.mark_swapped(side)
+  @journal.note(@now, :replaced(side))
 }
 
 fn Simulation.take_arrivals(edit self) {
@@ -232,14 +269,15 @@ fn Simulation.progress(self) -> Int {
   @cluster.desk.confirmed + @cluster.a.disk.entry_count() + @cluster.b.disk.entry_count()
 }
 
-// Says whether every entry is logged, the members are just the servers that the leader can reach,
-// they hold the whole log, the device holds no vote, and nothing is under way that would change
-// that.
+// Says whether every entry is logged, every order is done, the members are just the servers that
+// the leader can reach, they hold the whole log, the device holds no vote, and nothing is under way
+// that would change that.
 fn Simulation.is_at_rest(self) -> Bool {
   membership = @cluster.membership()
   leader = membership.leader()
   can_reach_peer = @is_up(:server(leader.other())) and not @cuts.has((:server(:a), :server(:b)))
   @cluster.desk.offer() is none
+    and @orders.are_done(@cluster)
     and @is_up(:server(leader))
     and membership.has(leader.other()) == can_reach_peer
     and Side.all.all(side => not membership.has(side) or @is_member_at_rest(side))

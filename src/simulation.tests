@@ -414,3 +414,60 @@ test "a restart keeps a server's disk and wipes its memory, whether or not it ha
   simulation.apply(:wait(1))
   expect not simulation.cluster.server(side).hears_peer()
 }
+
+// The rest are about replacing a server.
+
+fn Simulation.stages(self) -> List<(Side, orders.Stage)> {
+  List.filled_by(
+    @orders.given.size,
+    index => (@orders.given[index], @orders.stage(index, @cluster)),
+  )
+}
+
+test "an order goes ahead only as time passes, and takes no slot" {
+  var simulation = after(1, [:log("pump"), :settle, :crash(b), :settle, :replace(:b), :wait(0)])
+  expect simulation.stages() == [(:b, :waiting)] and simulation.cluster.b.disk.log.size == 1
+
+  simulation.apply(:wait(1))
+  expect simulation.stages() == [(:b, :copying)] and simulation.cluster.b.disk.log.is_empty()
+  expect simulation.is_up(b) and simulation.cluster.committed.size == 2
+}
+
+test "another order for a server is ignored until its first is done" {
+  var simulation = after(1, [:crash(b), :settle, :cut(a, b), :replace(:b), :replace(:b), :wait(1)])
+  for step in [Step.replace(:b), :heal(a, b), :settle] { simulation.apply(step) }
+  expect simulation.stages() == [(:b, :done)] and simulation.cluster.b.disk.generation == 1
+
+  simulation.apply(:replace(:b))
+  expect simulation.stages() == [(:b, :done), (:b, :waiting)]
+}
+
+test "after the swap, crash and restart act on the new machine, and cancel nothing" (seed: u64) {
+  swapped: List<Step> = [:log("pump"), :settle, :crash(b), :settle, :replace(:b), :wait(1)]
+  var simulation = Simulation.play(seed, swapped + [:crash(b)])
+  expect simulation.stages() == [(:b, :copying)] and not simulation.is_up(b)
+
+  for step in [Step.restart(b), :settle] { simulation.apply(step) }
+  expect simulation.stages() == [(:b, :done)] and simulation.cluster.b.disk.generation == 1
+}
+
+test "an order is done when the new machine holds its slot, even if it's out again by then" {
+  var simulation = after(1, [:delay(1), :crash(b), :settle, :replace(:b)])
+  while simulation.cluster.membership() is :alone(_) { simulation.tick() }
+  expect simulation.stages() == [(:b, :copying)]
+
+  for step in [Step.crash(b), :wait(100), :restart(b)] { simulation.apply(step) }
+  while simulation.cluster.b.disk.log.size < 2 { simulation.tick() }
+  expect simulation.stages() == [(:b, :done)] and simulation.cluster.membership() == :alone(:a)
+}
+
+test "a half-copied log that says its server is alone doesn't get the other's disk destroyed" {
+  history = [Step.crash(a)] + List.filled(300, Step.log("pump")) + [:settle, :restart(a), :settle]
+  var simulation = after(1, history + [:crash(b), :settle, :replace(:b)])
+  while simulation.cluster.b.disk.log.size != 64 { simulation.tick() }
+  expect simulation.cluster.b.disk.membership() == :alone(:b)
+
+  for step in [Step.crash(a), :replace(:a), :settle] { simulation.apply(step) }
+  expect simulation.stages() == [(:b, :copying), (:a, :waiting)]
+  expect simulation.cluster.a.disk.entry_count() == 300
+}
