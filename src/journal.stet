@@ -11,6 +11,8 @@ pub type Event =
   | device_voted(slot: Size)
   | device_forgot(slot: Size)
   | new_membership(slot: Size, membership: Membership)
+  | stopped(Side)
+  | started_again(Side)
   | replaced(Side)
   | stalled
 

@@ -302,3 +302,138 @@ test "the device can't be replaced" with scenarios {
       == CommandResult { exit_code: 1, stderr: "spare: line 2: expected A or B\n" }
   })
 }
+
+test "both servers are replaced in turn, the older order first" with scenarios {
+  input = """
+    log Pump 2: seal replaced
+    settle
+    replace b
+    replace A
+    replace B
+    settle
+    log Crane: cable inspected
+    """
+
+  expect_report("run --brief", input, """
+    Log: 2 committed, 0 waiting
+      1. [slot 0] Pump 2: seal replaced
+      2. [slot 5] Crane: cable inspected
+
+    Memberships
+      from slot 0: A and B, led by A
+      from slot 2: A alone
+      from slot 3: A and B, led by A
+      from slot 4: B alone
+      from slot 5: A and B, led by B
+
+    Servers
+      A: up, follower, holds 6 of 6 slots
+      B: up, leader, holds 6 of 6 slots
+
+    Replacements
+      B: done
+      A: done
+
+    """)
+}
+
+test "an order for the only member waits until the other has been replaced" with scenarios {
+  input = """
+    crash B
+    settle
+    replace A
+    log Pump 2: seal replaced
+    settle
+    replace B
+    settle
+    log Crane: cable inspected
+    """
+
+  expect_report("run --brief", input, """
+    Log: 2 committed, 0 waiting
+      1. [slot 1] Pump 2: seal replaced
+      2. [slot 5] Crane: cable inspected
+
+    Memberships
+      from slot 0: A and B, led by A
+      from slot 1: A alone
+      from slot 3: A and B, led by A
+      from slot 4: B alone
+      from slot 5: A and B, led by B
+
+    Servers
+      A: up, follower, holds 6 of 6 slots
+      B: up, leader, holds 6 of 6 slots
+
+    Replacements
+      A: done
+      B: done
+
+    """)
+}
+
+test "a stopped server is started again when the device fails" with scenarios {
+  input = """
+    replace B
+    wait 5
+    crash device
+    log Pump 2: seal replaced
+    """
+
+  expect_report("run --brief", input, """
+    Log: 1 committed, 0 waiting
+      1. [slot 0] Pump 2: seal replaced
+
+    Memberships
+      from slot 0: A and B, led by A
+
+    Servers
+      A: up, leader, holds 1 of 1 slot
+      B: up, follower, holds 1 of 1 slot
+
+    Replacements
+      B: waiting
+
+    """)
+}
+
+test "the timeline shows an order, and each thing that it does" with scenarios {
+  input = "delay 1\nreplace b\nwait 5\ncrash device\nwait 5\nrestart device\nreplace B\n"
+  expect_report("run", input, """
+    Timeline: 38 ticks
+       0  > delay 1
+       0  > replace B
+       1  B is stopped to be replaced
+       5  > crash device
+       6  B is started again
+      10  > restart device
+      10  > replace B
+      11  B is stopped to be replaced
+      30  A finds B unresponsive
+      33  the device votes in slot 0, for A alone
+      33  slot 0 removes B
+      34  B is replaced
+      35  the device forgets slot 0
+      37  slot 1 lets B rejoin
+
+    Log: 0 committed, 0 waiting
+
+    Memberships
+      from slot 0: A and B, led by A
+      from slot 1: A alone
+      from slot 2: A and B, led by A
+
+    Servers
+      A: up, leader, holds 2 of 2 slots
+      B: up, follower, holds 2 of 2 slots
+
+    Replacements
+      B: done
+
+    Device: up
+      received: 4 messages, carrying 0 entries
+      peak storage: 1 vote, 0 entries, 0 bytes of text
+      storage now: 0 votes, 0 entries, 0 bytes of text
+
+    """)
+}

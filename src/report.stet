@@ -32,6 +32,8 @@ fn narrate(event: Event, committed: [Decree]) -> Text {
     :device_forgot(slot) => "the device forgets slot {slot}"
     :new_membership(slot, :alone(member)) => "slot {slot} removes {member.other().label}"
     :new_membership(slot, :both(leader)) => "slot {slot} lets {leader.other().label} rejoin"
+    :stopped(side) => "{side.label} is stopped to be replaced"
+    :started_again(side) => "{side.label} is started again"
     :replaced(side) => "{side.label} is replaced"
     :stalled => "gave up waiting for the cluster to settle"
   }

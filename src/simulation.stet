@@ -15,7 +15,8 @@ pub type Simulation {
   pub readonly journal: Journal,
   pub readonly orders: Orders,
   network: Network,
-  down: Set<Node> = Set(),
+  down: Set<Node> = Set(),          // what the script has crashed
+  paused: Node? = none,             // the server that an order has stopped, and may start again
   cuts: Set<(Node, Node)> = Set(),  // each in both directions
 }
   // The journal's storage figures are the device's own, and its peak never falls.
@@ -103,9 +104,12 @@ fn Simulation.apply(edit self, step: Step) {
   if step is not (:log(_) | :wait(_) | :settle) { @journal.note(@now, :fault(step)) }
   match step {
     :log(entry) => @cluster.write(entry)
-    :crash(node) => @down.add(node)
+    :crash(node) => {
+      @down.add(node)
+      if @paused == node { @paused = none }
+    }
     :restart(node) => {
-      _ = @down.swap_remove(node)
+      @power_on(node)
       if node is :server(side) { @cluster.restart(side) }
     }
     :replace(side) => @orders.give(side, @cluster)
@@ -119,7 +123,12 @@ fn Simulation.apply(edit self, step: Step) {
   }
 }
 
-pub fn Simulation.is_up(self, node: Node) -> Bool { not @down.has(node) }
+pub fn Simulation.is_up(self, node: Node) -> Bool { not @down.has(node) and @paused != node }
+
+fn Simulation.power_on(edit self, node: Node) {
+  _ = @down.swap_remove(node)
+  if @paused == node { @paused = none }
+}
 
 fn Simulation.can_arrive(self, message: Message) -> Bool {
   (from, to) = message.ends()
@@ -165,8 +174,38 @@ fn Simulation.advance_orders(edit self) {
   // The timeline shows a change of membership before what an order does about it.
   @journal.watch_log(@now, @cluster)
   for side in copy @orders.waiting {
-    if @can_swap(side) { @swap(side) }
+    if @can_swap(side) {
+      @swap(side)
+    } else if @should_stop(side) {
+      @paused = :server(side)
+      @journal.note(@now, :stopped(side))
+    } else if @should_start_again(side) {
+      @paused = none
+      @cluster.restart(side)
+      @journal.note(@now, :started_again(side))
+    }
   }
+}
+
+fn Simulation.should_stop(self, side: Side) -> Bool {
+  @is_running_member(side)
+    and @has_quorum_without(side)
+    and @cluster.server(side.other()).disk.log.size == @cluster.committed.size
+}
+
+fn Simulation.should_start_again(self, side: Side) -> Bool {
+  @paused == :server(side) and @cluster.membership().has(side) and not @has_quorum_without(side)
+}
+
+fn Simulation.is_running_member(self, side: Side) -> Bool {
+  @is_up(:server(side)) and @cluster.membership().has(side)
+}
+
+// Says whether the other server and the device could vote this one out.
+fn Simulation.has_quorum_without(self, side: Side) -> Bool {
+  @is_running_member(side.other())
+    and @is_up(:device)
+    and not @cuts.has((:server(side.other()), :device))
 }
 
 fn Simulation.can_swap(self, side: Side) -> Bool {
@@ -177,7 +216,7 @@ fn Simulation.swap(edit self, side: Side) {
   proved require @can_swap(side)
 
   @cluster.replace(side)
-  _ = @down.swap_remove(:server(side))
+  @power_on(:server(side))
   @orders.mark_swapped(side)
   @journal.note(@now, :replaced(side))
 }

@@ -471,3 +471,107 @@ test "a half-copied log that says its server is alone doesn't get the other's di
   expect simulation.stages() == [(:b, :copying), (:a, :waiting)]
   expect simulation.cluster.a.disk.entry_count() == 300
 }
+
+// What the orders have done, in order.
+fn Simulation.order_events(self) -> List<journal.Event> {
+  @journal.events.filter_map(((_, event)) => {
+    if event is :stopped(_) | :started_again(_) | :replaced(_) { event } else { none }
+  })
+}
+
+test "a member is stopped just when the log can spare it, whichever machines and links have failed" {
+  side = each(Side.all)
+  (own, other): (Node, Node) = (:server(side), :server(side.other()))
+  needed: List<Step> = [:crash(own), :crash(other), :crash(:device), :cut(other, :device)]
+  not_needed: List<Step> = [:cut(a, b), :cut(own, :device)]
+  failures = (needed + not_needed).filter(_ => each(false, true))
+  simulation = after(1, failures + [:replace(side), :wait(1)])
+  is_stopped = not failures.any(failure => needed.has(failure))
+  expect simulation.order_events() == if is_stopped { [journal.Event.stopped(side)] } else { [] }
+  expect simulation.is_up(own) == not (is_stopped or failures.has(:crash(own)))
+}
+
+test "a member isn't stopped while the other lacks a committed slot" {
+  // B has voted for the entry, and A doesn't hear of it.
+  var simulation =
+    after(1, [:delay(1), :log("pump"), :wait(3), :cut(a, b), :replace(:b), :wait(10)])
+  expect simulation.logged() == ["pump"] and simulation.order_events().is_empty()
+
+  for step in [Step.heal(a, b), :wait(5)] { simulation.apply(step) }
+  expect simulation.order_events() == [:stopped(:b)]
+}
+
+test "an order starts its server again when the quorum is lost, unless the script has crashed it" {
+  (failure, repair) = each(
+    (Step.crash(a), Step.restart(a)),
+    (Step.crash(:device), Step.restart(:device)),
+    (Step.cut(:device, a), Step.heal(a, :device)),
+  )
+
+  is_crashed = each(false, true)
+  var simulation = after(1, [:replace(:b), :wait(5)])
+  if is_crashed { simulation.apply(:crash(b)) }
+  for step in [failure, :log("pump"), :settle] { simulation.apply(step) }
+  expect simulation.order_events().has(:started_again(:b)) == not is_crashed
+  expect simulation.is_up(b) == not is_crashed
+  expect simulation.logged().is_empty() == is_crashed
+
+  for step in [repair, :settle] { simulation.apply(step) }
+  expect simulation.stages() == [(:b, :done)] and simulation.logged() == ["pump"]
+}
+
+test "a server that's started again remembers only its disk" {
+  var simulation = after(1, [:crash(:device), :cut(a, b), :wait(30), :restart(:device)])
+  expect not simulation.cluster.b.hears_peer()
+  for step in [Step.replace(:b), :wait(1), :crash(:device), :wait(1)] { simulation.apply(step) }
+  expect simulation.order_events() == [:stopped(:b), :started_again(:b)]
+  expect simulation.cluster.b.hears_peer()
+}
+
+test "an order starts its server again if that server's last request votes the other out" {
+  // B's request to remove A leaves at tick 22.
+  asked: List<Step> = [:delay(1), :cut(a, b), :cut(a, :device), :wait(22), :heal(a, :device)]
+  var simulation = Simulation.play(1, asked + [:replace(:b), :log("pump")])
+  expect simulation.order_events() == [:stopped(:b), :started_again(:b)]
+  expect simulation.cluster.membership() == :alone(:b) and simulation.logged() == ["pump"]
+
+  for step in [Step.heal(a, b), :settle] { simulation.apply(step) }
+  expect simulation.stages() == [(:b, :done)]
+}
+
+test "a stopped server is started again up to the tick that votes it out, and not after" {
+  ticks = u32(each(1..24))
+  var simulation = after(1, [:delay(1), :replace(:b), :wait(ticks)])
+  is_member = simulation.cluster.membership().has(:b)
+  expect is_member == (ticks < 23)
+  for step in [Step.crash(a), :wait(100)] { simulation.apply(step) }
+  expect simulation.is_up(b) == is_member and simulation.stages() == [(:b, :waiting)]
+}
+
+test "a server that votes for its own removal is swapped before it can be let back in" {
+  // A has the device's promise, and proposes the removal at tick 22.
+  simulation = Simulation.play(1, [:delay(1), :replace(:b), :wait(22), :crash(:device)])
+  expect simulation.order_events() == [:stopped(:b), :started_again(:b), :replaced(:b)]
+  expect simulation.stages() == [(:b, :done)]
+}
+
+test "a restart starts a server that an order has stopped, and the order stops it again" {
+  var simulation = after(1, [:replace(:b), :wait(5), :restart(b)])
+  expect simulation.is_up(b)
+  simulation.apply(:settle)
+  expect simulation.order_events() == [:stopped(:b), :stopped(:b), :replaced(:b)]
+}
+
+test "a machine that an order has stopped hears nothing and does nothing" (seed: u64) {
+  var simulation = after(seed, [:wait(10), :replace(:b), :log("pump")])
+  before = copy simulation.cluster.b
+  simulation.apply(:wait(20))
+  expect simulation.cluster.b == before
+}
+
+test "either server is replaced while entries keep being committed" (seed: u64) {
+  side = each(Side.all)
+  var simulation = after(seed, List.filled(1000, Step.log("pump")) + [:wait(400), :replace(side)])
+  while simulation.stages() != [(side, :done)] { simulation.tick() }
+  expect simulation.logged().size < 1000
+}
