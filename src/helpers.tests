@@ -1,8 +1,8 @@
 import ./script { Step }
 import ./storm
 
-pub fn storm_steps(seed: u64, failures: u32) -> List<Step> {
+pub fn storm_steps(seed: u64, failures: u32, replacements: u32 = 0) -> List<Step> {
   var steps = List<Step>()
-  storm.each_step(seed, failures, step => steps.push(step))
+  storm.each_step(seed, failures, replacements, step => steps.push(step))
   steps
 }

@@ -20,12 +20,16 @@ data Run {
 }
 
 data Storm {
-  failures: u32 = 10,  // how many things go wrong
+  failures: u32 = 10,     // how many things go wrong
+  replacements: u32 = 0,  // how many times a server is ordered to be replaced
 }
 
 Options is cli.Cli { seed as "--seed N", command as "COMMAND" }
 Run is cli.Cli
-Storm is cli.Cli { failures as "--failures N" }
+
+Storm is cli.Cli {
+  failures as "--failures N", replacements as "--replacements N"
+}
 
 type BadLine { number: Int, problem: script.Problem }
 
@@ -61,8 +65,15 @@ fn main() -> u8 {
   options = cli.read<Options>("spare") catch e { return cli.report(e) }
   match options.command {
     :run(file, Run { brief }) => play(file, options.seed, brief)
-    :random(Storm { failures }) => {
-      print(add => storm.each_step(options.seed, failures, step => add("{script.line_of(step)}\n")))
+    :random(Storm { failures, replacements }) => {
+      print(
+        add => storm.each_step(
+          options.seed,
+          failures,
+          replacements,
+          step => add("{script.line_of(step)}\n"),
+        )
+      )
     }
   }
 }

@@ -125,6 +125,30 @@ test "a random script can be run, and depends only on its seed" with scenarios {
   })
 }
 
+test "a random script has replacements only if they're asked for" with scenarios {
+  with_tool(() => {
+    plain = run_command("random --seed 5 --failures 2")
+    expect plain.stdout == """
+      wait 49
+      cut B device
+      log Generator 4: greased
+      log Valve 4: greased
+      wait 29
+      heal B device
+      log Lifeboat 4: seal replaced
+      log Lifeboat 2: seal replaced
+      wait 5
+      duplicates 24%
+      wait 44
+      duplicates 0%
+
+      """
+    expect run_command("random --seed 5 --failures 2 --replacements 0") == plain
+    expect run_command("random --replacements 3").stdout.count("replace ") == 3
+    expect run_command("random --replacements -1").exit_code == 2
+  })
+}
+
 test "the seed chooses the network's luck" with scenarios {
   input = "loss 30\ncrash B\nlog pump\n"
   with_tool(() => {

@@ -1,7 +1,7 @@
 // Makes up scripts in which machines and links fail and return at random.
 import random
 import ./network { Delay, Percent }
-import ./protocol { Node }
+import ./protocol { Node, Side }
 import ./script { Step }
 
 const machines: List<Node> = [:server(:a), :server(:b), :device]
@@ -9,14 +9,18 @@ const equipment: List<Text> = ["Pump", "Crane", "Valve", "Generator", "Lifeboat"
 const jobs: List<Text> = ["inspected", "greased", "seal replaced", "pressure tested", "repainted"]
 
 // Passes on each step of a script with this many failures, which overlap, and which are all mended
-// by its end.
-pub fn each_step<E>(seed: u64, failures: u32, emit: fn(Step) fails E) {
+// by its end. The replacements are scattered before and during them.
+pub fn each_step<E>(seed: u64, failures: u32, replacements: u32, emit: fn(Step) fails E) {
   var rng = random.new(seed), repairs = List<Step>()
+  var scatter = Scatter { rng: random.new(~seed), orders: replacements, places: 2 * Int(failures) }
+  if failures == 0 { scatter.fill_place(emit) }
   for _ in 0..failures {
+    scatter.fill_place(emit)
     work(edit rng, emit)
     (failure, repair) = mishap(edit rng)
     emit(failure)
     repairs.push_unique(repair)
+    scatter.fill_place(emit)
     work(edit rng, emit)
     while not repairs.is_empty() and rng.below(3) > 0 {
       emit(repairs.remove(rng.below(repairs.size)))
@@ -24,6 +28,19 @@ pub fn each_step<E>(seed: u64, failures: u32, emit: fn(Step) fails E) {
   }
 
   for repair in repairs { emit(repair) }
+}
+
+// The orders that are left, and the places that are left for them. It has its own random numbers,
+// so that the rest of the script is the same with or without the orders.
+type Scatter { rng: random.Rng, orders: Size, places: Int }
+
+// Passes on the next place's share of the orders. The last place gets all that are left.
+fn Scatter.fill_place<E>(edit self, emit: fn(Step) fails E) {
+  @places -= 1
+  while @orders > 0 and (@places <= 0 or @rng.below(@orders + @places) < @orders) {
+    @orders -= 1
+    emit(:replace(Side.all[@rng.below(2)]))
+  }
 }
 
 // Writes a few entries, and lets some time pass.

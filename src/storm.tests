@@ -3,11 +3,11 @@ import ./journal { Storage }
 import ./simulation { Simulation }
 
 test "a made-up script reads back as it was written" (seed: u64) {
-  for step in storm_steps(seed, 20) { expect script.parse_line(script.line_of(step)) == step }
+  for step in storm_steps(seed, 20, 5) { expect script.parse_line(script.line_of(step)) == step }
 }
 
 test "after any storm, both servers hold every entry, and the device holds none" (seed: u64) {
-  steps = storm_steps(seed, 25)
+  steps = storm_steps(seed, 25, replacements: each(0, 5, 50))
   written: List<Text> = steps.filter_map(step => if step is :log(entry) { entry } else { none })
   run = Simulation.play(seed, steps)
   for server in [run.cluster.a, run.cluster.b] {
@@ -16,6 +16,8 @@ test "after any storm, both servers hold every entry, and the device holds none"
   }
 
   expect run.journal.storage == Storage {} and run.journal.peak.entries <= 4
+  expect run.orders.are_done(run.cluster)
+  expect run.cluster.a.disk.generation + run.cluster.b.disk.generation == run.orders.given.size
 }
 
 test "a made-up script has as many failures as were asked for" (seed: u64, failures: u8) {
@@ -34,4 +36,19 @@ test "a long made-up script has every kind of failure" {
   expect steps.any(step => step is :loss(1..=100))
     and steps.any(step => step is :duplicates(1..=100))
   expect steps.any(step => step is :delay(20..=100))
+}
+
+test "replacements are added to a script, and change nothing else" (seed: u64, replacements: u8) {
+  failures = u32(each(0, 1, 20))
+  steps = storm_steps(seed, failures, replacements)
+  expect steps.count(step => step is :replace(_)) == replacements
+  expect steps.filter(step => step is not :replace(_)) == storm_steps(seed, failures)
+}
+
+test "replacements of both servers are spread through the script" {
+  steps = storm_steps(1, 200, 100)
+  for quarter in steps.chunks(steps.size.ceil_div(4)) {
+    expect 15 <= quarter.count(step => step is :replace(_)) <= 35
+    expect quarter.has(:replace(:a)) and quarter.has(:replace(:b))
+  }
 }
