@@ -76,5 +76,7 @@ None.
   only member.
 - An order is done once the new machine holds the slot that lets it in, even if it has been voted out
   again by then.
+- For `settle`, each slot that a new machine copies counts as getting further, even if it has no
+  entry. The swap itself doesn't.
 - An order that's ignored still shows in the timeline.
 - `--replacements` adds its steps to the script that the same seed gives without it.

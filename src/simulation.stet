@@ -5,7 +5,7 @@ import ./network { Network }
 import ./orders { Orders }
 import ./protocol { Message, Node, Side }
 import ./script { Step }
-import ./server { Duty }
+import ./server { Disk, Duty }
 
 part proofs/calm
 
@@ -297,15 +297,20 @@ fn Simulation.settle(edit self) {
   while not @is_at_rest() and idle_ticks < 1000 + 20 * Int(@network.max_delay) {
     before = @progress()
     @tick()
-    idle_ticks = if @progress() == before { idle_ticks + 1 } else { 0 }
+    idle_ticks = if @progress() > before { 0 } else { idle_ticks + 1 }
   }
 
   if not @is_at_rest() { @journal.note(@now, :stalled) }
 }
 
-// Membership changes don't count, since on a bad enough network they never stop.
 fn Simulation.progress(self) -> Int {
-  @cluster.desk.confirmed + @cluster.a.disk.entry_count() + @cluster.b.disk.entry_count()
+  @cluster.desk.confirmed + progress_on(@cluster.a.disk) + progress_on(@cluster.b.disk)
+}
+
+// Membership changes don't count, since on a bad enough network they never stop. A new machine's
+// copy does, since it may have a long way to go between two entries.
+fn progress_on(disk: Disk) -> Int {
+  disk.entry_count() + if disk.is_new() { disk.log.size } else { 0 }
 }
 
 // Says whether every entry is logged, every order is done, the members are just the servers that

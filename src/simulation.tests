@@ -575,3 +575,21 @@ test "either server is replaced while entries keep being committed" (seed: u64) 
   while simulation.stages() != [(side, :done)] { simulation.tick() }
   expect simulation.logged().size < 1000
 }
+
+test "settling doesn't give up on a copy that's getting further, though it has no entries" {
+  var simulation = after(1, [:delay(1)])
+  for _ in 0..6000 {
+    for step in [Step.crash(b), :settle, :restart(b), :settle] { simulation.apply(step) }
+  }
+
+  start = simulation.now
+  for step in [Step.delay(15), :replace(:b), :settle] { simulation.apply(step) }
+  expect simulation.stages() == [(:b, :done)] and simulation.now > start + 1300
+}
+
+test "a swap doesn't put off giving up" {
+  var simulation = after(1, [:log("pump"), :settle, :crash(b), :settle, :cut(a, b), :replace(:b)])
+  start = simulation.now
+  simulation.apply(:settle)
+  expect simulation.journal.events.last() == (start + 1060, :stalled)
+}
