@@ -89,6 +89,14 @@ pub spec fn Cluster.silence(self, side: Side) -> Int {
   if side is :a { @a.silence() } else { @b.silence() }
 }
 
+pub spec fn Cluster.generation(self, side: Side) -> Int {
+  if side is :a { @a.disk.generation } else { @b.disk.generation }
+}
+
+pub spec fn Cluster.has_machines_of(self, before: Cluster) -> Bool {
+  @generation(:a) == before.generation(:a) and @generation(:b) == before.generation(:b)
+}
+
 // The device has never been asked anything, and neither server is about to ask it.
 pub spec fn Cluster.leaves_device_alone(self) -> Bool {
   @a.disk.device_asked == 0
@@ -99,13 +107,18 @@ pub spec fn Cluster.leaves_device_alone(self) -> Bool {
     and every _, message in @wire { message is not :to_device(_, _, _) }
 }
 
-// This message is on its way to the server, from its peer.
+// This message is on its way to the server, from the machine that's now its peer.
 pub spec fn Cluster.is_word_for(self, side: Side, id: Int) -> Bool {
-  0 <= id < @sent_count and @wire.get(id) is some(:to_peer(to, _, _, _)) and to == side
+  0 <= id < @sent_count
+    and @wire.get(id) is some(:to_peer(to, generation, _, _))
+    and to == side
+    and generation == @generation(side.other())
 }
 
 pub spec fn Cluster.keeps_wire_of(self, before: Cluster) -> Bool {
-  @sent_count >= before.sent_count and every id, message in before.wire { @wire.get(id) == message }
+  @has_machines_of(before)
+    and @sent_count >= before.sent_count
+    and every id, message in before.wire { @wire.get(id) == message }
 }
 
 // The log has the desk's entries in the order that they were written, with none skipped or
@@ -155,8 +168,18 @@ pub fn Cluster.restart(edit self, side: Side) {
 // Destroys a removed server's disk, and puts a blank machine in its place.
 pub fn Cluster.replace(edit self, side: Side) {
   proved require @server(side.other()).is_sole_member()
+  claim @generation(side) == old @generation(side) + 1
+  claim @generation(side.other()) == old @generation(side.other())
 
+  spec before = @world()
   if side is :a { @a = @b.replace_peer() } else { @b = @a.replace_peer() }
+
+  spec after = @world()
+  proof safety.swapping(before, side, after.disk(side), after.disk(side.other()))
+  prove identical(after, before.after_swap(side, after.disk(side), after.disk(side.other())))
+  prove every _, sent in @wire { after.bears_out(sent) } by {
+    safety.message_stays_true(before, after, sent)
+  }
 }
 
 pub fn Cluster.perform(edit self, side: Side, duty: Duty) { @step_server(side, :duty(duty)) }
@@ -188,7 +211,8 @@ fn Cluster.step_server(edit self, side: Side, input: Input) {
   claim @keeps_wire_of(old self) and @device == old @device
   claim @silence(side.other()) == old @silence(side.other())
   claim @silence(side) == match input {
-    :message(:to_peer(_, _, _, _)) | :restart => 0
+    :message(:to_peer(_, generation, _, _)) if generation == @generation(side.other()) => 0
+    :restart => 0
     :duty(:keep_time) => max(old @silence(side), min(old @silence(side) + 1, 20))
     else => old @silence(side)
   }

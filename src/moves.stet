@@ -34,13 +34,41 @@ pub spec fn is_server_move(
   input: Input,
   offer: Batch?,
 ) -> Bool {
-  is_told = input is :message(:to_peer(_, _, saved, _)) and after.peer_saved == saved
+  is_told = input is :message(:to_peer(_, generation, saved, _))
+    and generation == before.peer_generation
+    and after.peer_saved == saved
   (after.peer_saved == before.peer_saved or is_told)
+    and is_same_machine(before, after)
     and (holds_on(before, after)
       or proposes(side, before, after, note_in(input), offer)
       or votes(before, after, note_in(input))
       or learns(before, after, note_in(input))
       or decides_alone(side, before, after, offer))
+}
+
+// No move changes which machines the servers are. A new one stays new until its log is longer than
+// the one that it was put in to copy.
+pub spec fn is_same_machine(before: Disk, after: Disk) -> Bool {
+  has_joined =
+    before.joins_from is some(first) and after.joins_from is none and after.log.size > first
+  after.generation == before.generation
+    and after.peer_generation == before.peer_generation
+    and (after.joins_from == before.joins_from or has_joined)
+}
+
+// A server that has saved that it's the only member gets a blank peer.
+pub spec fn replaces_peer(side: Side, before: Disk, after: Disk, blank: Disk) -> Bool {
+  before.joins_from is none
+    and voters(before.log, before.log.size) == :alone(side)
+    and after == Disk { ..before, peer_saved: 0, peer_generation: after.peer_generation }
+    and after.peer_generation == before.peer_generation + 1
+    and blank.log.is_empty()
+    and opens_slot(blank)
+    and blank.peer_saved == 0
+    and blank.generation == after.peer_generation
+    and blank.peer_generation == before.generation
+    and blank.joins_from is some(first)
+    and first == before.log.size
 }
 
 // A promise can only go up.
@@ -55,6 +83,7 @@ pub spec fn proposes(side: Side, before: Disk, after: Disk, note: Note, offer: B
   some(new) = after.proposal else return false
   membership = voters(before.log, before.log.size)
   if after.log != before.log or membership is :alone(_) { return false }
+  if before.joins_from is not none { return false }
   if new.ballot != before.promised or after.promised != before.promised { return false }
   if before.proposal is some(own) and own.ballot >= new.ballot { return false }
   if new.ballot == 0 {
@@ -94,7 +123,8 @@ spec fn opens_slot(after: Disk) -> Bool { after.promised == 0 and after.proposal
 
 pub spec fn votes(before: Disk, after: Disk, note: Note) -> Bool {
   :accept(slot, proposal) = note else return false
-  slot == before.log.size
+  before.joins_from is none
+    and slot == before.log.size
     and proposal.ballot >= before.promised
     and after.log == before.log + [proposal.decree]
     and opens_slot(after)
@@ -109,7 +139,8 @@ pub spec fn learns(before: Disk, after: Disk, note: Note) -> Bool {
 
 pub spec fn decides_alone(side: Side, before: Disk, after: Disk, offer: Batch?) -> Bool {
   some(decree) = after.log.last() else return false
-  voters(before.log, before.log.size) == :alone(side)
+  before.joins_from is none
+    and voters(before.log, before.log.size) == :alone(side)
     and after.log == before.log + [decree]
     and is_free_choice(side, before, offer, decree)
     and opens_slot(after)
@@ -118,10 +149,16 @@ pub spec fn decides_alone(side: Side, before: Disk, after: Disk, offer: Batch?) 
 // A server says only what's on its disk.
 pub spec fn server_may_send(side: Side, disk: Disk, message: Message) -> Bool {
   match message {
-    :to_peer(to, _, saved, note) => to != side and saved == disk.log.size and is_on_disk(disk, note)
+    :to_peer(to, generation, saved, note) => {
+      to != side
+        and generation == disk.generation
+        and saved == disk.log.size
+        and is_on_disk(disk, note)
+    }
     :to_device(from, released, note) => {
       is_alone = voters(disk.log, disk.log.size) == :alone(side)
       from == side
+        and disk.joins_from is none
         and released <= disk.log.size
         and (is_alone or released <= disk.peer_saved)
         and is_on_disk(disk, note)
@@ -134,7 +171,10 @@ pub spec fn server_may_send(side: Side, disk: Disk, message: Message) -> Bool {
 spec fn is_on_disk(disk: Disk, note: Note) -> Bool {
   match note {
     :promise(slot, ballot, earlier) => {
-      slot == disk.log.size and ballot == disk.promised and earlier == disk.proposal
+      disk.joins_from is none
+        and slot == disk.log.size
+        and ballot == disk.promised
+        and earlier == disk.proposal
     }
     :accept(slot, proposal) => slot == disk.log.size and disk.proposal == proposal
     :outcome(slot, decrees) => is_excerpt(disk.log, slot, decrees)

@@ -32,6 +32,10 @@ pub spec fn World.disk(self, side: Side) -> Disk {
 
 spec fn World.saved(self, side: Side) -> Int { @disk(side).log.size }
 
+// The server will never vote in a slot below this one. A new machine takes no part in the slots
+// that were committed before it came, so it can't break a promise that the old one made.
+spec fn World.passed(self, side: Side) -> Int { max(@saved(side), @disk(side).joins_from else 0) }
+
 spec fn World.is_member(self, side: Side) -> Bool { voters(@committed, @committed.size).has(side) }
 
 spec fn World.win(self, slot: Int) -> Win? {
@@ -41,8 +45,9 @@ spec fn World.win(self, slot: Int) -> Win? {
 // A voter backs a ballot if it could still vote for it, or cast the winning vote for it or a lower
 // one. Once it stops backing a ballot, it never does again.
 spec fn World.server_backs(self, side: Side, slot: Int, ballot: Int) -> Bool {
-  if @saved(side) < slot { return true }
-  if @saved(side) == slot { return @disk(side).promised <= ballot }
+  if voters(@committed, slot) is :alone(_) { return false }
+  if @passed(side) < slot { return true }
+  if @passed(side) == slot { return @disk(side).promised <= ballot }
   some(win) = @win(slot) else return false
   not win.by_device and win.bid.by != side and win.bid.proposal.ballot <= ballot
 }
@@ -82,11 +87,22 @@ spec fn World.server_is_sound(self, side: Side) -> Bool {
   disk = @disk(side)
   disk.log.is_prefix_of(@committed)
     and disk.peer_saved <= @saved(side.other())
+    and disk.peer_generation == @disk(side.other()).generation
+    and (if disk.joins_from is some(first) { @newcomer_is_sound(side, first) })
     and (not @is_member(side) or disk.log.size >= @committed.size - 1)
     and if disk.proposal is some(proposal) {
       proposal.ballot <= disk.promised
         and @history.bids.has(Bid { slot: disk.log.size, by: side, proposal })
     }
+}
+
+// A new machine came while the other server was alone, and that server has all that it lacks.
+spec fn World.newcomer_is_sound(self, side: Side, first: Int) -> Bool {
+  @disk(side.other()).joins_from is none
+    and first <= @saved(side.other())
+    and voters(@committed, first) == :alone(side.other())
+    and (not @is_member(side) or first <= @saved(side))
+    and @disk(side).proposal is none
 }
 
 spec fn World.device_is_sound(self) -> Bool {
@@ -117,8 +133,8 @@ spec fn World.bid_is_sound(self, bid: Bid) -> Bool {
   membership is :both(_)
     and (if ballot == 0 { membership == :both(bid.by) } else { bid.by.owns(ballot) and has_quorum })
     and not @server_backs(bid.by, bid.slot, ballot - 1)
-    and (@saved(bid.by) > bid.slot or is_remembered)
-    and (not bid.proposal.decree.membership.has(peer) or @saved(peer) >= bid.slot)
+    and (@passed(bid.by) > bid.slot or is_remembered)
+    and (not bid.proposal.decree.membership.has(peer) or @passed(peer) >= bid.slot)
     and @comes_next(bid.slot, bid.proposal.decree.batch)
 }
 
@@ -138,7 +154,7 @@ spec fn World.slot_is_sound(self, slot: Int) -> Bool {
     return false
   }
 
-  if voters(@committed, slot) is :alone(side) { return @saved(side) > slot and @win(slot) is none }
+  if voters(@committed, slot) is :alone(side) { return @passed(side) > slot and @win(slot) is none }
   some(Win { bid, by_device }) = @win(slot) else return false
   @history.bids.has(bid)
     and bid.slot == slot
@@ -146,14 +162,18 @@ spec fn World.slot_is_sound(self, slot: Int) -> Bool {
     and if by_device {
       slot < @device.forgotten or device_vote(@device, slot) is not none
     } else {
-      @saved(bid.by.other()) > slot
+      @passed(bid.by.other()) > slot
     }
 }
 
 // What the message says is true, and will stay so, however late it arrives.
 pub spec fn World.bears_out(self, message: Message) -> Bool {
   match message {
-    :to_peer(to, _, saved, note) => saved <= @saved(to.other()) and @server_said(to.other(), note)
+    :to_peer(to, generation, saved, note) => {
+      current = @disk(to.other()).generation
+      (generation < current or (generation == current and saved <= @saved(to.other())))
+        and @server_said(to.other(), note)
+    }
     :to_device(from, released, note) => @is_released(released) and @server_said(from, note)
     :from_device(_, _, note) => @device_said(note)
     :submit(_, batch) => @was_written(batch)
@@ -206,6 +226,15 @@ pub spec fn World.after_server(self, side: Side, disk: Disk, note: Note) -> Worl
   next
 }
 
+// The world after this server's machine has been swapped for a blank one.
+pub spec fn World.after_swap(self, side: Side, blank: Disk, other: Disk) -> World {
+  if side is :a {
+    World { ..self, a: blank, b: other }
+  } else {
+    World { ..self, a: other, b: blank }
+  }
+}
+
 pub spec fn World.after_device(self, from: Side, device: Device, note: Note) -> World {
   var next = World { ..self, device }
   if device_vote(device, @committed.size) is some(decree) {
@@ -241,7 +270,9 @@ pub spec fn World.leads_to(self, next: World) -> Bool {
 }
 
 spec fn World.server_leads_to(self, next: World, side: Side) -> Bool {
-  @saved(side) <= next.saved(side) and every slot: Int {
+  (was, now) = (@disk(side).generation, next.disk(side).generation)
+  is_swapped = was < now and not next.is_member(side) and next.committed == @committed
+  (is_swapped or (was == now and @saved(side) <= next.saved(side))) and every slot: Int {
     every ballot: Int {
       @server_backs(side, slot, ballot) or not next.server_backs(side, slot, ballot)
     }

@@ -110,7 +110,8 @@ pub fn Server.react(edit self, input: Input) -> Message? {
   // The device is sent nothing but leave to forget, until 20 ticks pass with no word from the peer.
   claim if result is some(:to_device(_, _, note)) { note is :status or @memory.silence >= 20 }
   claim @memory.silence == match input {
-    :message(:to_peer(_, _, _, _)) | :restart => 0
+    :message(:to_peer(_, generation, _, _)) if generation == @disk.peer_generation => 0
+    :restart => 0
     :duty(:keep_time) => max(old @memory.silence, min(old @memory.silence + 1, 20))
     else => old @memory.silence
   }
@@ -151,6 +152,7 @@ fn Server.perform(edit self, duty: Duty) -> Message? {
       if @hears_peer() { @memory.silence += 1 }
       none
     }
+    :drive | :release_device if @disk.is_new() => none
     :drive => @drive()
     :update_peer => @to_peer(@news())
     :release_device => @release_device()
@@ -224,8 +226,6 @@ fn Server.news(self) -> Note {
 
 // Works on the open slot, if there's anything to decide.
 fn Server.drive(edit self) -> Message? {
-  if @disk.is_new() { return none }
-
   // The device forgets only what every member has saved, so this server must have been removed.
   if @memory.device_forgotten > @disk.log.size { return none }
   match @disk.membership() {

@@ -33,7 +33,8 @@ fn Simulation.new(seed: u64) -> Simulation {
   }
 }
 
-// The step leaves both servers up and their link whole, with no loss and no delay of 20 or more.
+// The step leaves both servers up and their link whole, with no loss, no delay of 20 or more and no
+// order to replace one.
 pub spec fn is_harmless(step: Step) -> Bool {
   match step {
     :crash(node) => node is not :server(_)
@@ -72,9 +73,12 @@ fn Simulation.apply(edit self, step: Step) {
       and @cluster.server(side).disk == (old @cluster).server(side).disk
   }
 
-  // Each failure starts with its own step, and lasts until the step that ends it.
+  // Each failure starts with its own step, and lasts until the step that ends it. A crash also ends
+  // when the machine is replaced.
   claim every node: Node {
-    @down.has(node) == (step == :crash(node) or ((old @down).has(node) and step != :restart(node)))
+    @down.has(node)
+      == (step == :crash(node)
+        or (step != :restart(node) and (old self).stays_down(node, @cluster)))
   }
 
   claim every one: Node {
@@ -93,7 +97,7 @@ fn Simulation.apply(edit self, step: Step) {
   // Nothing reaches a stopped machine, or crosses a cut link.
   claim before Cluster.deliver(cluster, id) {
     (from, to) = cluster.wire[id].ends()
-    not (old @down).has(to) and not (old @cuts).has((from, to))
+    not (old self).stays_down(to, cluster) and not (old @cuts).has((from, to))
   }
 
   // The peak covers what the device held after each message, even if the next made it forget that.
@@ -118,12 +122,29 @@ fn Simulation.apply(edit self, step: Step) {
     :loss(percent) => @network.loss = percent
     :duplicates(percent) => @network.duplicates = percent
     :delay(ticks) => @network.max_delay = ticks
-    :wait(ticks) => for _ in 0..ticks { @tick() }
+    :wait(ticks) => for _ in 0..ticks {
+      invariant @keeps_crashes_of(old self)
+
+      @tick()
+    }
     :settle => @settle()
   }
 }
 
 pub fn Simulation.is_up(self, node: Node) -> Bool { not @down.has(node) and @paused != node }
+
+// The script has crashed this machine, and in that later cluster it hasn't been replaced.
+spec fn Simulation.stays_down(self, node: Node, later: Cluster) -> Bool {
+  @down.has(node)
+    and if node is :server(side) { later.generation(side) == @cluster.generation(side) }
+}
+
+// Only a swap has changed what the script had crashed.
+spec fn Simulation.keeps_crashes_of(self, before: Simulation) -> Bool {
+  @cluster.generation(:a) >= before.cluster.generation(:a)
+    and @cluster.generation(:b) >= before.cluster.generation(:b)
+    and every node: Node { @down.has(node) == before.stays_down(node, @cluster) }
+}
 
 fn Simulation.power_on(edit self, node: Node) {
   _ = @down.swap_remove(node)
@@ -137,6 +158,7 @@ fn Simulation.can_arrive(self, message: Message) -> Bool {
 
 fn Simulation.tick(edit self) {
   claim if old @is_calm(old @now) { @is_calm(@now) }
+  claim @keeps_crashes_of(old self)
 
   @now += 1
   first_id = @cluster.sent_count
@@ -169,11 +191,16 @@ fn Simulation.tick(edit self) {
 }
 
 fn Simulation.advance_orders(edit self) {
+  claim if (old @orders).waiting.is_empty() { identical(self, old self) }
+  claim @keeps_crashes_of(old self)
+
   if @orders.waiting.is_empty() { return }
 
   // The timeline shows a change of membership before what an order does about it.
   @journal.watch_log(@now, @cluster)
   for side in copy @orders.waiting {
+    invariant @keeps_crashes_of(old self)
+
     if @can_swap(side) {
       @swap(side)
     } else if @should_stop(side) {
@@ -222,11 +249,12 @@ fn Simulation.swap(edit self, side: Side) {
 }
 
 fn Simulation.take_arrivals(edit self) {
-  claim @cluster.sent_count >= old @cluster.sent_count
+  claim @cluster.sent_count >= old @cluster.sent_count and @cluster.has_machines_of(old @cluster)
   claim if old @is_calm(old @now - 1) { @is_calm(@now - 1) and @is_ready(:a) and @is_ready(:b) }
 
   while @network.next_arrival(@now) is some(arrival) {
     invariant if old @is_calm(old @now - 1) { @is_calm(@now - 1) }
+    invariant @cluster.has_machines_of(old @cluster)
 
     if @can_arrive(@cluster.wire[arrival.id]) { @deliver(arrival.id) }
     if arrival.is_last { @cluster.discard(arrival.id) }
@@ -269,6 +297,7 @@ fn Simulation.dispatch(edit self, first_id: Size) {
   }
 
   claim every arrival in old @network.pending() { @network.pending().has(arrival) }
+  claim @cluster.has_machines_of(old @cluster)
 
   for id in first_id..@cluster.sent_count {
     if not @network.carry(id, @now) { @cluster.discard(id) }
@@ -292,9 +321,12 @@ fn Simulation.deliver(edit self, id: Size) {
 // Runs until the cluster is at rest, or until no entry has got any further for a long time.
 fn Simulation.settle(edit self) {
   claim if old @is_calm(old @now) { @is_calm(@now) }
+  claim @keeps_crashes_of(old self)
 
   var idle_ticks = 0
   while not @is_at_rest() and idle_ticks < 1000 + 20 * Int(@network.max_delay) {
+    invariant @keeps_crashes_of(old self)
+
     before = @progress()
     @tick()
     idle_ticks = if @progress() > before { 0 } else { idle_ticks + 1 }

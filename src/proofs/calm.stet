@@ -4,7 +4,9 @@ part of simulation
 
 // Nothing that can keep the servers apart has happened.
 spec fn Simulation.is_fair(self) -> Bool {
-  not @down.has(:server(:a))
+  @orders.waiting.is_empty()
+    and @paused is none
+    and not @down.has(:server(:a))
     and not @down.has(:server(:b))
     and not @cuts.has((:server(:a), :server(:b)))
     and not @cuts.has((:server(:b), :server(:a)))

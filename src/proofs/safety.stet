@@ -40,6 +40,7 @@ pub proof fn server_move(world: World, side: Side, input: Input, offer: Batch?, 
 
 proof fn holding_on(world: World, side: Side, disk: Disk, note: Note) {
   require world.is_sound(), disk.peer_saved <= world.saved(side.other())
+  require moves.is_same_machine(world.disk(side), disk)
   require moves.holds_on(world.disk(side), disk)
   claim world.leads_to(world.after_server(side, disk, note))
   claim world.after_server(side, disk, note).is_sound()
@@ -47,6 +48,7 @@ proof fn holding_on(world: World, side: Side, disk: Disk, note: Note) {
 
 proof fn proposing(world: World, side: Side, disk: Disk, note: Note, offer: Batch?) {
   require world.is_sound(), disk.peer_saved <= world.saved(side.other())
+  require moves.is_same_machine(world.disk(side), disk)
   require moves.proposes(side, world.disk(side), disk, note, offer), world.was_written(offer)
   require world.server_said(side.other(), note) or world.device_said(note)
   claim world.leads_to(world.after_server(side, disk, note))
@@ -55,6 +57,7 @@ proof fn proposing(world: World, side: Side, disk: Disk, note: Note, offer: Batc
 
 proof fn voting(world: World, side: Side, disk: Disk, note: Note) {
   require world.is_sound(), disk.peer_saved <= world.saved(side.other())
+  require moves.is_same_machine(world.disk(side), disk)
   require moves.votes(world.disk(side), disk, note), world.server_said(side.other(), note)
   claim world.leads_to(world.after_server(side, disk, note))
   claim world.after_server(side, disk, note).is_sound()
@@ -62,6 +65,7 @@ proof fn voting(world: World, side: Side, disk: Disk, note: Note) {
 
 proof fn learning(world: World, side: Side, disk: Disk, note: Note) {
   require world.is_sound(), disk.peer_saved <= world.saved(side.other())
+  require moves.is_same_machine(world.disk(side), disk)
   require moves.learns(world.disk(side), disk, note)
   require world.server_said(side.other(), note) or world.device_said(note)
   claim world.leads_to(world.after_server(side, disk, note))
@@ -70,9 +74,18 @@ proof fn learning(world: World, side: Side, disk: Disk, note: Note) {
 
 proof fn deciding_alone(world: World, side: Side, disk: Disk, note: Note, offer: Batch?) {
   require world.is_sound(), disk.peer_saved <= world.saved(side.other())
+  require moves.is_same_machine(world.disk(side), disk)
   require moves.decides_alone(side, world.disk(side), disk, offer), world.was_written(offer)
   claim world.leads_to(world.after_server(side, disk, note))
   claim world.after_server(side, disk, note).is_sound()
+}
+
+pub proof fn swapping(world: World, side: Side, blank: Disk, other: Disk) {
+  require world.is_sound()
+  require moves.replaces_peer(side.other(), world.disk(side.other()), other, blank)
+  claim other.log == world.committed
+  claim world.leads_to(world.after_swap(side, blank, other))
+  claim world.after_swap(side, blank, other).is_sound()
 }
 
 pub proof fn device_move(world: World, from: Side, released: Size, note: Note, device: Device) {
