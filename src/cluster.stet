@@ -168,6 +168,11 @@ pub fn Cluster.restart(edit self, side: Side) {
 // Destroys a removed server's disk, and puts a blank machine in its place.
 pub fn Cluster.replace(edit self, side: Side) {
   proved require @server(side.other()).is_sole_member()
+
+  // The other server keeps the whole committed log, and the new machine has none of it.
+  claim @committed == old @committed and @server(side.other()).disk.log == @committed
+  claim @server(side).disk.log.is_empty() and @server(side).is_fresh()
+  claim not @membership().has(side) and @server(side).disk.joins_from == @committed.size
   claim @generation(side) == old @generation(side) + 1
   claim @generation(side.other()) == old @generation(side.other())
 
@@ -206,6 +211,9 @@ fn Cluster.step_server(edit self, side: Side, input: Input) {
   claim if input is :restart {
     @server(side).is_fresh() and @server(side).disk == (old self).server(side).disk
   }
+
+  // Nothing that a new machine does commits a slot.
+  claim if (old self).server(side).disk.joins_from is not none { @committed == old @committed }
 
   // What the simulation needs to know to follow the heartbeats.
   claim @keeps_wire_of(old self) and @device == old @device

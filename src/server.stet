@@ -107,6 +107,30 @@ pub fn Server.react(edit self, input: Input) -> Message? {
   claim if result is some(message) { moves.server_may_send(@side, @disk, message) }
   claim if input is :restart { @is_fresh() and @disk == old @disk and result is none }
 
+  // A new machine only copies what has been decided, and says how much it has.
+  claim if (old @disk).joins_from is not none {
+    (@disk == Disk { ..old @disk, peer_saved: @disk.peer_saved }
+        or moves.learns(old @disk, @disk, moves.note_in(input)))
+      and match input {
+        :duty(:update_peer) => result is some(:to_peer(_, _, _, :status | :outcome(_, _)))
+        :message(:submit(_, _)) => result is some(:receipt(_, _))
+        else => result is none
+      }
+  }
+
+  // It's new until just when it gets a slot that lets it in.
+  claim if (old @disk).joins_from is some(first) {
+    (@disk.joins_from is none) == any slot in max(first, old @disk.log.size)..@disk.log.size {
+      @disk.log[slot].membership.has(@side)
+    }
+  }
+
+  // What a replaced machine said changes nothing.
+  claim if input is :message(:to_peer(_, generation, _, _))
+      and generation != @disk.peer_generation {
+    identical(self, old self) and result is none
+  }
+
   // The device is sent nothing but leave to forget, until 20 ticks pass with no word from the peer.
   claim if result is some(:to_device(_, _, note)) { note is :status or @memory.silence >= 20 }
   claim @memory.silence == match input {

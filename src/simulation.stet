@@ -201,16 +201,41 @@ fn Simulation.advance_orders(edit self) {
   for side in copy @orders.waiting {
     invariant @keeps_crashes_of(old self)
 
-    if @can_swap(side) {
-      @swap(side)
-    } else if @should_stop(side) {
-      @paused = :server(side)
-      @journal.note(@now, :stopped(side))
-    } else if @should_start_again(side) {
-      @paused = none
-      @cluster.restart(side)
-      @journal.note(@now, :started_again(side))
-    }
+    @advance_order(side)
+  }
+}
+
+fn Simulation.advance_order(edit self, side: Side) {
+  claim @keeps_crashes_of(old self)
+
+  // An order stops only its own server, and only while the other holds the whole committed log.
+  claim if @paused is some(node) and node != old @paused {
+    node == :server(side) and @cluster.server(side.other()).disk.log == @cluster.committed
+  }
+
+  // It never leaves a member stopped that the log needs.
+  claim if @paused == :server(side) and @cluster.membership().has(side) {
+    @cluster.membership() is :both(_)
+      and not @down.has(:server(side.other()))
+      and not @down.has(:device)
+      and not @cuts.has((:server(side.other()), :device))
+  }
+
+  // It destroys a disk only while the other server is running, and then the new machine runs too.
+  claim @cluster.generation(side.other()) == old @cluster.generation(side.other())
+  claim if @cluster.generation(side) != old @cluster.generation(side) {
+    @is_up(:server(:a)) and @is_up(:server(:b))
+  }
+
+  if @can_swap(side) {
+    @swap(side)
+  } else if @should_stop(side) {
+    @paused = :server(side)
+    @journal.note(@now, :stopped(side))
+  } else if @should_start_again(side) {
+    @paused = none
+    @cluster.restart(side)
+    @journal.note(@now, :started_again(side))
   }
 }
 
@@ -249,6 +274,9 @@ fn Simulation.swap(edit self, side: Side) {
 }
 
 fn Simulation.take_arrivals(edit self) {
+  // Nothing reaches a machine that an order has stopped.
+  claim before Cluster.deliver(cluster, id) { old @paused != cluster.wire[id].ends().1 }
+
   claim @cluster.sent_count >= old @cluster.sent_count and @cluster.has_machines_of(old @cluster)
   claim if old @is_calm(old @now - 1) { @is_calm(@now - 1) and @is_ready(:a) and @is_ready(:b) }
 
