@@ -593,3 +593,45 @@ test "a swap doesn't put off giving up" {
   simulation.apply(:settle)
   expect simulation.journal.events.last() == (start + 1060, :stalled)
 }
+
+test "the log keeps going if the device fails at any moment of a replacement" (seed: u64) {
+  side = each(Side.all)
+  for ticks in 0..50 {
+    start: List<Step> = [:log("pump"), :replace(side), :wait(u32(ticks))]
+    var simulation = after(seed, start + [:crash(:device), :log("valve"), :wait(150)])
+    expect simulation.logged() == ["pump", "valve"]
+  }
+}
+
+test "a stopped server stays stopped once it's voted out, though the other hasn't heard" {
+  // The device votes at tick 23, and its answer is dropped.
+  voted: List<Step> = [:delay(1), :replace(:b), :wait(23), :cut(a, :device), :log("pump")]
+  var simulation = Simulation.play(1, voted)
+  expect simulation.logged().is_empty() and not simulation.is_up(b)
+
+  for step in [Step.heal(a, :device), :settle] { simulation.apply(step) }
+  expect simulation.logged() == ["pump"] and simulation.stages() == [(:b, :done)]
+}
+
+test "a vote that only the old machine had to clear is cleared all the same" {
+  stranded: List<Step> = [:log("pump"), :crash(b), :wait(31), :cut(a, :device), :restart(b)]
+  var simulation = Simulation.play(1, stranded)
+  expect simulation.journal.storage.entries == 1
+
+  for step in [Step.replace(:a), :settle] { simulation.apply(step) }
+  expect simulation.stages() == [(:a, :done)] and simulation.journal.storage == Storage {}
+}
+
+test "orders that meet a flickering failure all finish, and then nothing changes" (seed: u64) {
+  var rng = random.new(seed), simulation = Simulation.new(seed)
+  for _ in 0..15 {
+    for _ in 0..rng.between(1, 3) { simulation.apply(:replace(Side.all[rng.below(2)])) }
+    simulation.apply(simulation.flicker(edit rng))
+    simulation.apply(:settle)
+    expect simulation.stages().all(((_, stage)) => stage is :done)
+    simulation.expect_no_change()
+  }
+
+  expect simulation.logged() == simulation.cluster.desk.entries
+  expect not simulation.journal.events.any(((_, event)) => event is :stalled)
+}

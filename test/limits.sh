@@ -25,7 +25,10 @@ printf 'crash A\ncrash B\n' | expect_in_time '  A: down, leader, holds 0 of 0 sl
 printf 'crash B\ncrash device\nlog Valve\n' | expect_in_time 'Log: 0 committed, 1 waiting'
 { echo crash B; seq 1000 | sed 's/^/log Valve /'; printf 'settle\nrestart B\n'; } |
   expect_in_time 'Log: 1000 committed, 0 waiting'
+{ seq 1000 | sed 's/^/log Valve /'; printf 'settle\nreplace B\n'; } | expect_in_time '  B: done'
 
 # A random script is printed as it's made, so one that's too long to hold in memory starts at once.
 "$PROGRAM" random --failures 1000 | head -n 1000 > start
 timeout 5 "$PROGRAM" random --failures 4294967295 | head -n 1000 | cmp - start
+count=$(timeout 5 "$PROGRAM" random --replacements 4294967295 | head -n 1000 | grep -c '^replace ')
+[ "$count" -gt 0 ]

@@ -19,6 +19,20 @@ expect_line 'Log: 100001 committed, 0 waiting'
 expect_line '  B: up, leader, holds 25,004 of 25,004 slots'
 expect_line '  peak storage: 2 votes, 4 entries, 28 bytes of text'
 
+# Both servers are replaced, so that only copies of the log are left.
+{ entries 100000; printf 'settle\nreplace A\nreplace B\nsettle\ncrash A\nlog Last\n'; } > script
+"$PROGRAM" run --brief script > report
+expect_line 'Log: 100001 committed, 0 waiting'
+expect_line '  B: up, leader, holds 25,006 of 25,006 slots'
+expect_line '  A: done'
+expect_line '  B: done'
+
+"$PROGRAM" random --seed 7 --failures 5000 --replacements 1000 > script
+"$PROGRAM" run script > report
+expect_line "Log: $(grep -c '^log ' script) committed, 0 waiting"
+expect_line '  storage now: 0 votes, 0 entries, 0 bytes of text'
+if grep -E '^  [AB]: (waiting|copying)$' report; then echo "an order didn't finish"; exit 1; fi
+
 "$PROGRAM" random --seed 7 --failures 5000 > script
 "$PROGRAM" run script > report
 expect_line "Log: $(grep -c '^log ' script) committed, 0 waiting"
