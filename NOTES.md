@@ -1,7 +1,10 @@
 # Notes
 
 ## Open questions about the spec
-None.
+- **Should an order start a server again if it's voted out, but the other doesn't know that yet?**
+  It doesn't: starting again ends with the vote. If the device's answer is dropped and the device
+  stays out of reach, the log waits until that's mended, though the two servers could go on together.
+  `delay 1; replace B; wait 23; cut A device; log pump` shows it, with a line for each step.
 
 ## Rules that must always hold
 1. The servers never disagree about the log, and what's committed is never changed or lost, whenever
@@ -62,7 +65,7 @@ None.
   and the report shows its control characters as U+FFFD.
 
 ### Replacing a server
-- Orders go ahead once in each tick, after its messages have arrived and before the servers act.
+- In each tick, orders go ahead both before and after its messages arrive, and then the servers act.
 - For an order, a server is a member or is voted out by what's committed, whether or not it knows.
 - An order stops a running member only if the other server is a running member with the whole
   committed log, the device is running, and the other server's link to the device isn't cut. The link

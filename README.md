@@ -3,11 +3,13 @@
 Two servers, A and B, keep a platform's maintenance log under Cheap Paxos. They commit entries
 together while a tiny device sits idle. When one server fails, the device helps the other to settle
 the unfinished entries and commit a smaller membership, and then forgets them. `spare` simulates
-failures and returns, and reports the log, the memberships and the device's peak storage.
+failures, returns and replacements, and reports the log, the memberships and the device's peak
+storage.
 
     stet build -o tmp/spare
     tmp/spare run examples/outage.txt
     tmp/spare random --seed 3 --failures 20 | tmp/spare run
+    tmp/spare random --replacements 3 | tmp/spare run --brief
 
 The first run prints [this report](examples/outage.out), which begins:
 
@@ -34,11 +36,25 @@ A script has one step on each line. A line that begins with `#` is a comment. Th
 |-|-|
 | `log TEXT` | Writes an entry at the operators' desk, which offers it until it's committed |
 | `crash A`, `restart A` | Stops or starts a machine. It keeps only what's on its disk |
+| `replace A` | Orders a server to be swapped for a new machine with a blank disk |
 | `cut A B`, `heal A B` | Breaks or mends the link between two machines |
 | `loss 30%`, `duplicates 10%` | Sets how many messages are lost, or arrive twice. Both start at 0 |
 | `delay 10` | Sets the most ticks that a message takes, from 1 to 10000. It starts at 3 |
 | `wait 100` | Lets that many ticks pass |
 | `settle` | Waits until there's nothing left to do, or gives up if nothing moves |
+
+## Replacing a server
+An order goes ahead as time passes, and another for the same server is ignored until it's done.
+
+1. **Stop.** A running member is stopped once the log can spare it. If the other server and the
+   device can then no longer vote it out, it's started again, unless the script has crashed it.
+2. **Swap.** Once the other server is running and has saved that it's the only member, the old disk
+   is destroyed and a new machine starts. Cut links stay cut, and old messages may still arrive.
+3. **Copy.** The new machine copies the log and rejoins. The order is done when it holds the slot that
+   lets it in.
+
+`crash` and `restart` act on whichever machine is there, and cancel no order. `settle` waits for
+orders too. The report's Replacements section shows each order as `waiting`, `copying` or `done`.
 
 ## How it works
 The log is a row of slots. Each holds up to four entries or a change of membership, and is decided by
@@ -46,37 +62,50 @@ its own run of Paxos, one slot at a time. With both servers in, any two of the t
 quorum, and a server asks the device only when its peer is silent. A server that's alone is its own
 quorum. No member is ever more than a slot behind, so the device needs room for just two.
 
+At a swap, the other server saves that its peer is a new machine, and ignores the old one's messages
+from then on. The new machine is told how long the log was, so that it doesn't take an earlier slot's
+membership for its own.
+
 - src/server.stet, src/device.stet and src/desk.stet are the rules that each node follows.
 - src/cluster.stet joins the nodes, and has the claims about all of them together.
-- src/network.stet and src/simulation.stet add time and failures.
+- src/network.stet and src/simulation.stet add time and failures, and carry out the orders in
+  src/orders.stet.
 - src/moves.stet, src/safety.stet, src/storage.stet and src/proofs/ are the proof.
 
 ## What's proved
-These hold for any order of events, with messages lost, repeated or late, and any crashes. The model
-is that a machine saves its disk whole before it sends, never loses that disk, and gets no forged
-message.
+These hold for any order of events, with messages lost, repeated or late, and any crashes and
+swaps. The model is that a machine saves its disk whole before it sends, loses that disk only in a
+swap, and gets no forged message. The other server learns of a swap as it happens.
 
 - The servers and the device never disagree about a slot. A committed slot never changes, and some
   machine always holds it.
 - The log has the desk's entries in order, with none skipped or repeated, and it has each one that
   the desk was told it has.
 - A server sends the device no entry, and no request for a vote, unless 20 of its ticks have passed
-  since it last heard from its peer or started. What it has sent may arrive after the peer is back.
+  since it last heard from its peer or started. What it has sent may arrive after the peer is back,
+  and a message from a machine that has been replaced doesn't count as hearing the peer.
 - The device forgets a vote only after every server in the committed membership has saved that slot.
 - A server rejoins or takes the lead only if it holds all that was committed until then. While it's
   out, only the other server adds to the log.
+- A disk is destroyed only when its server is out and the other holds the whole committed log. The new
+  machine starts with none of it, and it too is let in only once it holds all of it itself.
+- Until a new machine holds the slot that lets it in, it casts no vote, asks for none and commits
+  nothing. It only copies, and sends heartbeats and receipts.
 - The device holds at most two votes, with at most four entries between them. An entry can be any
   length, so that doesn't limit its bytes.
 
 These hold for the simulation that runs a script, with any seed.
 
-- A script never wakes the device if it crashes neither server, doesn't cut the link between them,
-  sets no loss and keeps the delay below 20. It may repeat messages, crash the device, cut the
-  device's links and restart any machine.
-- A step starts or ends just the failure that it names. No message is delivered while its recipient
-  is stopped or its link is cut, in either direction. One that's sent during a failure still arrives
-  if the failure has ended by then.
-- A restarted server keeps its disk, and remembers nothing else.
+- A script never wakes the device if it crashes and replaces neither server, doesn't cut the link
+  between them, sets no loss and keeps the delay below 20. It may repeat messages, crash the device,
+  cut the device's links and restart any machine.
+- A step starts or ends just the failure that it names, except that a swap ends the old machine's
+  crash. No message is delivered while its recipient is stopped or its link is cut, in either
+  direction. One that's sent during a failure still arrives if the failure has ended by then.
+- A server that the script restarts keeps its disk, and remembers nothing else.
+- An order stops a server only while the other holds the whole committed log. Each time that it's
+  taken further, it leaves a member stopped only if the other is a member, the script has crashed
+  neither that one nor the device, and their link isn't cut. It swaps only while the other is running.
 - The storage figures that are kept for the report are the device's own, and the peak is never less
   than the device held at any moment. Printing them is only tested.
 
@@ -87,6 +116,8 @@ The proofs are about runs that finish. They don't show that the program never pa
   device is emptied and goes back to sleep, and everything recovers once all is mended. The tests use
   hand-made failures, every mix of stopped machines and cut links, random scripts and an adversary
   that orders every event.
+- That every order finishes once all is mended, which order goes first, which are ignored, and that a
+  server that an order starts again remembers only its disk.
 - That a lone server lets its peer back in only after hearing from it.
 - That the network loses, repeats and delays messages as much as the script says, and that a stopped
   server does nothing.
