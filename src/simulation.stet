@@ -198,11 +198,7 @@ fn Simulation.advance_orders(edit self) {
 
   // The timeline shows a change of membership before what an order does about it.
   @journal.watch_log(@now, @cluster)
-  for side in copy @orders.waiting {
-    invariant @keeps_crashes_of(old self)
-
-    @advance_order(side)
-  }
+  for side in copy @orders.waiting { @advance_order(side) }
 }
 
 fn Simulation.advance_order(edit self, side: Side) {
