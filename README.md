@@ -103,9 +103,10 @@ These hold for the simulation that runs a script, with any seed.
   crash. No message is delivered while its recipient is stopped or its link is cut, in either
   direction. One that's sent during a failure still arrives if the failure has ended by then.
 - A server that the script restarts keeps its disk, and remembers nothing else.
-- An order stops a server only while the other holds the whole committed log. Each time that it's
-  taken further, it leaves a member stopped only if the other is a member, the script has crashed
-  neither that one nor the device, and their link isn't cut. It swaps only while the other is running.
+- An order stops a server only while the other holds the whole committed log, and swaps it only while
+  the other is running. Whenever it looks, it starts the member that it stopped if the other server is
+  out, that server or the device has crashed, or their link is cut. That it looks in every tick is
+  only tested.
 - The storage figures that are kept for the report are the device's own, and the peak is never less
   than the device held at any moment. Printing them is only tested.
 
