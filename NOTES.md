@@ -1,17 +1,20 @@
 # Notes
 
 ## Open questions about the spec
-- **Should an order start a server again if it's voted out, but the other doesn't know that yet?**
-  It doesn't: starting again ends with the vote. If the device's answer is dropped and the device
-  stays out of reach, the log waits until that's mended, though the two servers could go on together.
-  `delay 1; replace B; wait 23; cut A device; log pump` shows it, with a line for each step.
+- **May a device be destroyed with a vote that a remaining server hasn't saved?** The ticket swaps it
+  "as early as it can", and this is read as: as early as rules 1 and 4 allow. So the order waits for
+  that server, even if the device has stopped and the other server has the slot. If both the device
+  and that server are dead for good, the order and the log wait for good.
+  `delay 1; crash B; log pump; wait 27; crash device; replace device` shows it, with a line for each
+  step. Going ahead would leave the entry on one disk.
 
 ## Rules that must always hold
 1. The servers never disagree about the log, and what's committed is never changed or lost, whenever
    a replacement is ordered.
 2. Each entry is logged once, in the order that it was written.
 3. The device is sent no entries while both servers are responsive.
-4. The device forgets a vote only after the remaining servers have saved the outcome.
+4. The device forgets a vote, or is destroyed with it, only after the remaining servers have saved
+   the outcome.
 5. A removed server can't rejoin or lead until it holds the whole committed log.
 6. The device's storage stays tiny: two votes and four entries at most, however long the log or the
    outage.
@@ -20,8 +23,9 @@
 8. A new machine is let in only once it holds the whole committed log itself, whatever the old one
    held or said. Until it holds the slot that lets it in, it casts no vote, asks for none and decides
    nothing.
-9. Once every failure is mended, every order finishes, every entry is committed and the device is
-   empty.
+9. Once every failure is mended, every order finishes, the device's too, every entry is committed and
+   the device is empty.
+10. A new device can help to vote out a failed server, as the old one could.
 
 ## Other rules
 - A peer is "responsive" if it was heard from in the last 20 ticks. So a cut link, heavy loss or a
@@ -38,7 +42,8 @@
   keeps whole entries, so that either server can recover them from it. An entry's length has no
   fixed limit: the peak says what room the device needs.
 - Only the server that woke the device has to empty it. If that server's link to it stays cut, the
-  device keeps its vote though both servers have the entry, and `settle` gives up.
+  device keeps its vote though both servers have the entry, and `settle` gives up. Replacing the
+  device gets rid of that vote.
 - A leads at first. The lead changes only when the leader is voted out, and isn't handed back.
 - A server that's alone needs nobody, not even the device. If it fails, the log waits for it.
   It lets its peer back in only if it has heard from it in the last 20 ticks, and since it started.
@@ -70,6 +75,9 @@
 - An order stops a running member only if the other server is a running member with the whole
   committed log, the device is running, and the other server's link to the device isn't cut. The link
   between the servers doesn't matter, and nor does loss.
+- A stopped machine that has been voted out is started again if the other server is running but hasn't
+  saved that, and the device is stopped or their link is cut. That's so even if the device's answer is
+  still on its way. It isn't stopped a second time.
 - A `restart` of a machine that an order has stopped starts it, and the order stops it again when
   the log can spare it. A power cycle of another machine takes no time, so it starts nothing.
 - The swap is done on the spot, whatever links are cut. The other server saves that its peer is a new
@@ -83,3 +91,16 @@
   entry. The swap itself doesn't.
 - An order that's ignored still shows in the timeline.
 - `--replacements` adds its steps to the script that the same seed gives without it.
+
+### Replacing the device
+- The order waits for just one thing: every remaining server has saved each slot that the device holds
+  a vote in. It doesn't matter which machines are running, or which links are cut.
+- The new device gets nothing from the old one. It's told on the spot how many slots every remaining
+  server has saved, and the highest ballot that a server has promised in each later slot, from the
+  servers' disks, even if they're stopped. It never votes in those saved slots, or for a lower ballot.
+- The servers aren't told. What was sent to the old device may reach the new one, and what the old one
+  said still counts.
+- The timeline shows no `forgets` line for a vote that's destroyed with the old device.
+- Whenever orders go ahead, the older goes first, whichever machines they're for. Swapping a running
+  device takes no time, so it starts no server again.
+- For `settle`, the swap doesn't count as getting further.
