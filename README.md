@@ -47,7 +47,8 @@ A script has one step on each line. A line that begins with `#` is a comment. Th
 An order goes ahead as time passes, and another for the same server is ignored until it's done.
 
 1. **Stop.** A running member is stopped once the log can spare it. If the other server and the
-   device can then no longer vote it out, it's started again, unless the script has crashed it.
+   device can then no longer vote it out, it's started again, unless the script has crashed it. The
+   same goes if it's voted out, but the other is running, hasn't saved that and can't reach the device.
 2. **Swap.** Once the other server is running and has saved that it's the only member, the old disk
    is destroyed and a new machine starts. Cut links stay cut, and old messages may still arrive.
 3. **Copy.** The new machine copies the log and rejoins. The order is done when it holds the slot that

@@ -461,3 +461,24 @@ test "the timeline shows an order, and each thing that it does" with scenarios {
 
     """)
 }
+
+test "a voted-out server is started again when the device's answer is dropped" with scenarios {
+  input = "delay 1\nreplace B\nwait 23\ncut A device\nlog Pump 2: seal replaced\n"
+  expect_report("run --brief", input, """
+    Log: 1 committed, 0 waiting
+      1. [slot 1] Pump 2: seal replaced
+
+    Memberships
+      from slot 0: A and B, led by A
+      from slot 1: A alone
+      from slot 3: A and B, led by A
+
+    Servers
+      A: up, leader, holds 3 of 3 slots
+      B: up, follower, holds 3 of 3 slots
+
+    Replacements
+      B: done
+
+    """)
+}

@@ -217,6 +217,11 @@ fn Simulation.advance_order(edit self, side: Side) {
       and not @cuts.has((:server(side.other()), :device))
   }
 
+  // Voted out or not, it's never left stopped while the other runs and can't reach the device.
+  claim if @paused == :server(side) and @is_up(:server(side.other())) {
+    not @down.has(:device) and not @cuts.has((:server(side.other()), :device))
+  }
+
   // It destroys a disk only while the other server is running, and then the new machine runs too.
   claim @cluster.generation(side.other()) == old @cluster.generation(side.other())
   claim if @cluster.generation(side) != old @cluster.generation(side) {
@@ -242,7 +247,11 @@ fn Simulation.should_stop(self, side: Side) -> Bool {
 }
 
 fn Simulation.should_start_again(self, side: Side) -> Bool {
-  @paused == :server(side) and @cluster.membership().has(side) and not @has_quorum_without(side)
+  if @paused != :server(side) { return false }
+  if @cluster.membership().has(side) { return not @has_quorum_without(side) }
+
+  // It has been voted out, and the other server can now learn that only from this one.
+  @is_up(:server(side.other())) and not @can_swap(side) and not @reaches_device(side.other())
 }
 
 fn Simulation.is_running_member(self, side: Side) -> Bool {
@@ -251,9 +260,11 @@ fn Simulation.is_running_member(self, side: Side) -> Bool {
 
 // Says whether the other server and the device could vote this one out.
 fn Simulation.has_quorum_without(self, side: Side) -> Bool {
-  @is_running_member(side.other())
-    and @is_up(:device)
-    and not @cuts.has((:server(side.other()), :device))
+  @is_running_member(side.other()) and @reaches_device(side.other())
+}
+
+fn Simulation.reaches_device(self, side: Side) -> Bool {
+  @is_up(:device) and not @cuts.has((:server(side), :device))
 }
 
 fn Simulation.can_swap(self, side: Side) -> Bool {

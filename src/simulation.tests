@@ -539,7 +539,7 @@ test "an order starts its server again if that server's last request votes the o
   expect simulation.stages() == [(:b, :done)]
 }
 
-test "a stopped server is started again up to the tick that votes it out, and not after" {
+test "the other's crash starts a server again up to the tick that votes it out, and not after" {
   ticks = u32(each(1..24))
   var simulation = after(1, [:delay(1), :replace(:b), :wait(ticks)])
   is_member = simulation.cluster.membership().has(:b)
@@ -594,23 +594,52 @@ test "a swap doesn't put off giving up" {
   expect simulation.journal.events.last() == (start + 1060, :stalled)
 }
 
-test "the log keeps going if the device fails at any moment of a replacement" (seed: u64) {
+test "the log keeps going if the device or a link to it fails during a replacement" (seed: u64) {
   side = each(Side.all)
+  failure: Step = each(Step.crash(:device), :cut(:server(side.other()), :device))
   for ticks in 0..50 {
     start: List<Step> = [:log("pump"), :replace(side), :wait(u32(ticks))]
-    var simulation = after(seed, start + [:crash(:device), :log("valve"), :wait(150)])
+    var simulation = after(seed, start + [failure, :log("valve"), :wait(150)])
     expect simulation.logged() == ["pump", "valve"]
   }
 }
 
-test "a stopped server stays stopped once it's voted out, though the other hasn't heard" {
-  // The device votes at tick 23, and its answer is dropped.
-  voted: List<Step> = [:delay(1), :replace(:b), :wait(23), :cut(a, :device), :log("pump")]
-  var simulation = Simulation.play(1, voted)
+// The device votes B out at tick 23, and A would hear of it at tick 24.
+const voted_out: List<Step> = [:delay(1), :replace(:b), :wait(23)]
+
+// The same, but the device's answer is dropped.
+const voted_out_unheard: List<Step> =
+  voted_out + [:cut(a, :device), :crash(a), :wait(1), :restart(a), :heal(a, :device)]
+
+test "a server that's voted out is started again if the other can't learn that from the device" {
+  failure: Step = each(Step.crash(:device), :cut(a, :device), :cut(:device, a))
+  start = each(voted_out, voted_out_unheard)
+  simulation = Simulation.play(1, start + [failure, :log("pump")])
+  expect simulation.order_events() == [:stopped(:b), :started_again(:b), :replaced(:b)]
+  expect simulation.logged() == ["pump"] and simulation.stages() == [(:b, :done)]
+}
+
+test "a server that's voted out stays stopped while the other can reach the device" {
+  failure: Step = each(Step.cut(b, :device), :cut(a, b), :restart(:device), :loss(100))
+  simulation = after(1, voted_out_unheard + [failure, :wait(100)])
+  expect not simulation.order_events().has(:started_again(:b))
+}
+
+test "a server that's voted out isn't started again if the script has crashed it" {
+  var simulation = Simulation.play(1, voted_out + [:crash(b), :cut(a, :device), :log("pump")])
   expect simulation.logged().is_empty() and not simulation.is_up(b)
 
   for step in [Step.heal(a, :device), :settle] { simulation.apply(step) }
   expect simulation.logged() == ["pump"] and simulation.stages() == [(:b, :done)]
+}
+
+test "a server that's voted out is started again only once the other is running" {
+  var simulation = Simulation.play(1, voted_out + [:crash(a), :crash(:device), :log("pump")])
+  expect simulation.order_events() == [:stopped(:b)]
+
+  for step in [Step.restart(a), :settle] { simulation.apply(step) }
+  expect simulation.order_events() == [:stopped(:b), :started_again(:b), :replaced(:b)]
+  expect simulation.logged() == ["pump"]
 }
 
 test "a vote that only the old machine had to clear is cleared all the same" {
