@@ -3,7 +3,7 @@
 import ./desk { Desk }
 import ./device { Device }
 import ./moves
-import ./protocol { Decree, Membership, Message, Note, Side }
+import ./protocol { Ballot, Decree, Generation, Membership, Message, Note, Side }
 import ./safety { History, World }
 import ./server { Duty, Input, Server }
 import ./storage
@@ -12,6 +12,7 @@ pub type Cluster {
   pub readonly a: Server,
   pub readonly b: Server,
   pub readonly device: Device,
+  pub readonly device_generation: Generation = 0,
   pub readonly desk: Desk,
   // The messages in flight, by the order in which they were sent.
   pub readonly wire: Map<Size, Message> = Map(),
@@ -185,6 +186,37 @@ pub fn Cluster.replace(edit self, side: Side) {
   prove every _, sent in @wire { after.bears_out(sent) } by {
     safety.message_stays_true(before, after, sent)
   }
+}
+
+// Says whether every member has saved each slot that the device holds a vote in.
+pub fn Cluster.can_spare_device(self) -> Bool {
+  // No member is more than a slot behind, so that's the only slot that one can lack.
+  @device.vote(@saved_by_members()) is none
+}
+
+// Destroys the device, and puts one with no votes in its place.
+//
+// A blank one would help a removed server to decide an old slot again, and would break the old
+// one's promises. So it's told where the servers stand, which covers what they asked of that one.
+pub fn Cluster.replace_device(edit self) {
+  proved require @can_spare_device()
+
+  slot = @saved_by_members()
+  @device = Device.starting_at(slot, @highest_promise(slot), @highest_promise(slot + 1))
+  @device_generation += 1
+}
+
+// Returns how many slots every member has saved.
+fn Cluster.saved_by_members(self) -> Size {
+  match @membership() {
+    :both(_) => min(@a.disk.log.size, @b.disk.log.size)
+    :alone(side) => @server(side).disk.log.size
+  }
+}
+
+// Returns the highest ballot that a server which is still working on this slot has promised.
+fn Cluster.highest_promise(self, slot: Size) -> Ballot {
+  max(@a.disk.promised_in(slot), @b.disk.promised_in(slot))
 }
 
 pub fn Cluster.perform(edit self, side: Side, duty: Duty) { @step_server(side, :duty(duty)) }

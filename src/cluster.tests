@@ -376,14 +376,73 @@ test "a new machine decides nothing from a slot in which the old one was alone" 
   expect cluster.b.disk.log.size == 64
 }
 
+test "a new device helps to vote out either server, however long the log is" {
+  (survivor, count) = (each(Side.all), each(0, 1, 50))
+  var cluster = Cluster.new()
+  for number in 0..count { cluster.write("{number}") }
+  cluster.run_both()
+  cluster.replace_device()
+  cluster.write("pump")
+  cluster.run(100, [survivor], _ => true)
+  expect cluster.membership() == :alone(survivor)
+  expect cluster.entries_of(survivor) == cluster.desk.entries
+}
+
+test "the device can't be spared until every member has saved what it voted for" {
+  var cluster = Cluster.new()
+  cluster.write("pump")
+
+  // At first neither server has the entry, and then only A.
+  cluster.run(50, [:a], message => message is not :from_device(_, _, _))
+  expect cluster.entries_of(:a).is_empty() and not cluster.can_spare_device()
+  cluster.run(50, [:a], message => not is_about_slot_1(message))
+  expect cluster.entries_of(:a) == ["pump"] and not cluster.can_spare_device()
+
+  // B is voted out, and at first A doesn't hear of it.
+  cluster.run(50, [:a], message => message is not :from_device(_, _, :outcome(_, _)))
+  expect cluster.membership() == :alone(:a) and not cluster.can_spare_device()
+  cluster.run(50, [:a], message => message is not :to_device(_, _, :status))
+  expect cluster.device.vote(1) is not none and cluster.can_spare_device()
+}
+
+test "a new device doesn't help a removed server to take over" {
+  survivor = each(Side.all)
+  var cluster = Cluster.new()
+  cluster.run(50, [survivor], _ => true)
+  cluster.replace_device()
+  cluster.write("pump")
+  cluster.run(200, [survivor.other()], _ => true)
+  expect cluster.server(survivor.other()).disk.log.is_empty()
+  expect cluster.memberships() == [:alone(survivor)]
+}
+
+test "a new device refuses a ballot that the old one had promised to refuse" {
+  var cluster = Cluster.new()
+  cluster.write("pump")
+
+  // A proposes the entry to nobody. B gets the device's promise, and proposes to remove A.
+  cluster.run(5, [:a], _ => true)
+  cluster.run(50, [:b], message => message is not :to_device(_, _, :accept(_, _)))
+  expect cluster.a.disk.proposal is not none and cluster.b.disk.proposal is not none
+
+  // B's proposal can still win by A's vote, so A's mustn't win by the new device's.
+  cluster.replace_device()
+  cluster.run(50, [:a], message => message is not :from_device(_, _, _))
+  expect cluster.committed.is_empty()
+
+  cluster.run_both()
+  expect cluster.entries_of(:a) == ["pump"] and cluster.a.disk.log == cluster.b.disk.log
+}
+
 // Takes steps at random, and checks each rule in NOTES.md from the outside after every one.
 type Adversary {
   cluster: Cluster,
   rng: random.Rng,
   silence: [Int; 2] = [0, 0],  // each server's ticks since it started or heard from the other
   has_heard: [Bool; 2] = [false, false],  // from the other, since it started
-  swaps: Bool = false,  // whether it replaces machines
-  first_id: [Size; 2] = [0, 0],  // a server's earlier messages came from an old machine
+  swaps: Bool = false,  // whether it replaces servers
+  swaps_device: Bool = false,
+  first_id: [Size; 2] = [0, 0],           // a server's earlier messages came from an old machine
   swapped_at: [Size?; 2] = [none, none],  // the log's length when each was last replaced
 }
 
@@ -409,8 +468,25 @@ fn Adversary.swap(edit self, side: Side) {
   @swapped_at[Int(side)] = @cluster.committed.size
 }
 
+fn Adversary.swap_device(edit self) {
+  members = latest_members(@cluster.committed)
+  is_needed = any slot in 0..@cluster.committed.size {
+    @cluster.device.vote(slot) is not none
+      and members.any(side => @cluster.server(side).disk.log.size <= slot)
+  }
+
+  expect @cluster.can_spare_device() == not is_needed
+  if not @cluster.can_spare_device() { return }
+
+  before = copy @cluster
+  @cluster.replace_device()
+  expect @cluster.device.cells.all(cell => cell is :open(_))
+  check_device(before, @cluster)
+}
+
 fn Adversary.step(edit self) {
   if @swaps and @rng.below(30) == 0 { @swap(Side.all[@rng.below(2)]) }
+  if @swaps_device and @rng.below(10) == 0 { @swap_device() }
 
   before = copy @cluster
   newcomers = Side.all.filter(each => @is_new(each))
@@ -530,14 +606,19 @@ fn check_newcomer(before: Cluster, after: Cluster, side: Side) {
   }
 }
 
-fn abused_cluster(seed: Int, steps: Int, swaps: Bool = false) -> Cluster {
-  var adversary = Adversary { cluster: Cluster.new(), rng: random.new(seed), swaps }
+fn abused_cluster(
+  seed: Int,
+  steps: Int,
+  swaps: Bool = false,
+  swaps_device: Bool = false,
+) -> Cluster {
+  var adversary = Adversary { cluster: Cluster.new(), rng: random.new(seed), swaps, swaps_device }
   for _ in 0..steps { adversary.step() }
   adversary.cluster
 }
 
 test "no order of events breaks a rule, and everything recovers afterward" (seed: Int) {
-  var cluster = abused_cluster(seed, 600, swaps: each(false, true))
+  var cluster = abused_cluster(seed, 600, swaps: each(false, true), swaps_device: each(false, true))
   cluster.run(150, Side.all, _ => true)
   expect cluster.entries_of(:a) == cluster.desk.entries
   expect cluster.a.disk.log == cluster.committed and cluster.b.disk.log == cluster.committed
@@ -547,7 +628,7 @@ test "no order of events breaks a rule, and everything recovers afterward" (seed
 
 test "after any order of events, a member can carry on with just the device" (seed: Int) {
   side = each(Side.all)
-  var cluster = abused_cluster(seed, 300, swaps: each(false, true))
+  var cluster = abused_cluster(seed, 300, swaps: each(false, true), swaps_device: each(false, true))
   cluster.run(200, [side], _ => true)
 
   // It has to wait if it was voted out, or was let back in but never told.

@@ -19,6 +19,12 @@ pub type Device {
 
 pub fn Device.new() -> Device { Device {} }
 
+// A device with no votes, which takes no part in the slots below this one. In the next two, it
+// refuses any ballot below these.
+pub fn Device.starting_at(slot: Size, first: Ballot, second: Ballot) -> Device {
+  Device { forgotten: slot, cells: [:open(first), :open(second)] }
+}
+
 // Answers a server, which says that every remaining server has saved the slots below `released`.
 pub fn Device.receive(edit self, released: Size, note: Note) -> Note {
   claim moves.is_device_move(old self, self, released, note)

@@ -16,7 +16,7 @@ pub fn Side.other(self) -> Side {
   if self is :a { :b } else { :a }
 }
 
-// Tells apart the machines that have been one server, by how many came before each.
+// Tells apart the machines that have been one server or the device, by how many came before each.
 pub type Generation = Size
 
 // With both servers in, a quorum is any two of them and the device. A server that's alone is a

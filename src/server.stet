@@ -55,6 +55,10 @@ pub fn Disk.membership(self) -> Membership { protocol.membership_at(@log, @log.s
 
 pub fn Disk.entry_count(self) -> Size { protocol.entries_before(@log, @log.size) }
 
+pub fn Disk.promised_in(self, slot: Size) -> Ballot {
+  if slot == @log.size { @promised } else { 0 }
+}
+
 pub fn Disk.is_new(self) -> Bool { @joins_from is not none }
 
 // Says whether the server has saved that it's the only member. A new machine may have copied as far
