@@ -36,7 +36,7 @@ A script has one step on each line. A line that begins with `#` is a comment. Th
 |-|-|
 | `log TEXT` | Writes an entry at the operators' desk, which offers it until it's committed |
 | `crash A`, `restart A` | Stops or starts a machine. It keeps only what's on its disk |
-| `replace A` | Orders a server to be swapped for a new machine with a blank disk |
+| `replace A`, `replace device` | Orders a machine to be swapped for a new one, with no log and no votes |
 | `cut A B`, `heal A B` | Breaks or mends the link between two machines |
 | `loss 30%`, `duplicates 10%` | Sets how many messages are lost, or arrive twice. Both start at 0 |
 | `delay 10` | Sets the most ticks that a message takes, from 1 to 10000. It starts at 3 |
@@ -57,6 +57,16 @@ An order goes ahead as time passes, and another for the same server is ignored u
 `crash` and `restart` act on whichever machine is there, and cancel no order. `settle` waits for
 orders too. The report's Replacements section shows each order as `waiting`, `copying` or `done`.
 
+## Replacing the device
+`replace device` is an order too. Nobody is voted out and nothing is copied, so it goes straight from
+`waiting` to `done`, with no slot and no message. The new device runs, even if the old one was stopped.
+
+The swap is in the next tick, unless the device holds a vote that a member hasn't saved. Then it waits
+until that server has saved the slot or is voted out. If the device has stopped, that takes a
+`restart`, of the device or of any server that's down.
+
+The report's counts and peaks cover all of the run's devices, and the rest is about the present one.
+
 ## How it works
 The log is a row of slots. Each holds up to four entries or a change of membership, and is decided by
 its own run of Paxos, one slot at a time. With both servers in, any two of the three machines are a
@@ -66,6 +76,10 @@ quorum. No member is ever more than a slot behind, so the device needs room for 
 At a swap, the other server saves that its peer is a new machine, and ignores the old one's messages
 from then on. The new machine is told how long the log was, so that it doesn't take an earlier slot's
 membership for its own.
+
+A new device is told how many slots every member has saved, and which ballots the servers have promised
+since. So it can't help a removed server to decide an old slot again, or break a promise that the old
+device gave.
 
 - src/server.stet, src/device.stet and src/desk.stet are the rules that each node follows.
 - src/cluster.stet joins the nodes, and has the claims about all of them together.

@@ -14,6 +14,7 @@ pub type Event =
   | stopped(Side)
   | started_again(Side)
   | replaced(Side)
+  | device_replaced
   | stalled
 
 // What the device holds, besides a few numbers for each of its two slots.
@@ -76,6 +77,13 @@ pub fn Journal.watch_log(edit self, now: Size, cluster: Cluster) {
   }
 
   @slots_seen = cluster.committed.size
+}
+
+// The old device's votes go with it, so it's not said to forget them. The counts and peaks stay.
+pub fn Journal.note_new_device(edit self, now: Size) {
+  @note(now, :device_replaced)
+  @voted_slots.clear()
+  @storage = Storage {}
 }
 
 // To miss no peak, this has to be called after every message that the device gets.

@@ -320,10 +320,10 @@ test "settling waits for an order, and gives up as usual" with scenarios {
     """)
 }
 
-test "the device can't be replaced" with scenarios {
+test "the desk can't be replaced" with scenarios {
   with_tool(() => {
-    expect run_command("run", input: "log Pump 2: seal replaced\nreplace device\n")
-      == CommandResult { exit_code: 1, stderr: "spare: line 2: expected A or B\n" }
+    expect run_command("run", input: "log Pump 2: seal replaced\nreplace desk\n")
+      == CommandResult { exit_code: 1, stderr: "spare: line 2: expected A, B or device\n" }
   })
 }
 
@@ -479,6 +479,210 @@ test "a voted-out server is started again when the device's answer is dropped" w
 
     Replacements
       B: done
+
+    """)
+}
+
+test "the device is swapped in the first tick" with scenarios {
+  input = """
+    log Pump 2: seal replaced
+    replace device
+    """
+
+  expect_report("run", input, """
+    Timeline: 8 ticks
+      0  > replace device
+      1  the device is replaced
+
+    Log: 1 committed, 0 waiting
+      1. [slot 0] Pump 2: seal replaced
+
+    Memberships
+      from slot 0: A and B, led by A
+
+    Servers
+      A: up, leader, holds 1 of 1 slot
+      B: up, follower, holds 1 of 1 slot
+
+    Replacements
+      device: done
+
+    Device: up
+      received: 0 messages, carrying 0 entries
+      peak storage: 0 votes, 0 entries, 0 bytes of text
+      storage now: 0 votes, 0 entries, 0 bytes of text
+
+    """)
+}
+
+test "a dead device is replaced, and the new one helps to vote a server out" with scenarios {
+  input = """
+    log Pump 2: seal replaced
+    settle
+    crash device
+    replace device
+    settle
+    crash A
+    settle
+    log Crane: cable inspected
+    """
+
+  expect_report("run --brief", input, """
+    Log: 2 committed, 0 waiting
+      1. [slot 0] Pump 2: seal replaced
+      2. [slot 2] Crane: cable inspected
+
+    Memberships
+      from slot 0: A and B, led by A
+      from slot 2: B alone
+
+    Servers
+      A: down, removed, holds 1 of 3 slots
+      B: up, leader, holds 3 of 3 slots
+
+    Replacements
+      device: done
+
+    """)
+}
+
+test "a new device lets a server's order go ahead" with scenarios {
+  input = """
+    log Pump 2: seal replaced
+    settle
+    crash device
+    replace B
+    wait 100
+    replace DEVICE
+    replace device
+    settle
+    log Crane: cable inspected
+    """
+
+  expect_report("run --brief", input, """
+    Log: 2 committed, 0 waiting
+      1. [slot 0] Pump 2: seal replaced
+      2. [slot 3] Crane: cable inspected
+
+    Memberships
+      from slot 0: A and B, led by A
+      from slot 2: A alone
+      from slot 3: A and B, led by A
+
+    Servers
+      A: up, leader, holds 4 of 4 slots
+      B: up, follower, holds 4 of 4 slots
+
+    Replacements
+      B: done
+      device: done
+
+    """)
+}
+
+test "a new device's cut link stays cut" with scenarios {
+  input = """
+    cut A device
+    replace device
+    settle
+    crash B
+    log Pump 2: seal replaced
+    """
+
+  expect_report("run --brief", input, """
+    Log: 0 committed, 1 waiting
+      waiting: Pump 2: seal replaced
+
+    Memberships
+      from slot 0: A and B, led by A
+
+    Servers
+      A: up, leader, holds 0 of 0 slots
+      B: down, follower, holds 0 of 0 slots
+
+    Replacements
+      device: done
+
+    """)
+}
+
+test "crashing the device cancels no order" with scenarios {
+  input = """
+    replace device
+    settle
+    crash device
+    replace device
+    crash device
+    settle
+    crash B
+    log Pump 2: seal replaced
+    """
+
+  expect_report("run --brief", input, """
+    Log: 1 committed, 0 waiting
+      1. [slot 0] Pump 2: seal replaced
+
+    Memberships
+      from slot 0: A and B, led by A
+      from slot 2: A alone
+
+    Servers
+      A: up, leader, holds 2 of 2 slots
+      B: down, removed, holds 0 of 2 slots
+
+    Replacements
+      device: done
+      device: done
+
+    """)
+}
+
+test "the device's counts and peaks cover the one that was replaced" with scenarios {
+  input = """
+    delay 1
+    crash B
+    log Pump 2: seal replaced
+    settle
+    restart B
+    settle
+    wait 50
+    replace device
+    """
+
+  expect_report("run", input, """
+    Timeline: 89 ticks
+       0  > delay 1
+       0  > crash B
+      20  A finds B unresponsive
+      27  the device votes in slot 0, for entry 1
+      31  the device votes in slot 1, for A alone
+      31  slot 1 removes B
+      33  the device forgets slot 0
+      33  the device forgets slot 1
+      33  > restart B
+      37  slot 2 lets B rejoin
+      88  > replace device
+      89  the device is replaced
+
+    Log: 1 committed, 0 waiting
+      1. [slot 0] Pump 2: seal replaced
+
+    Memberships
+      from slot 0: A and B, led by A
+      from slot 2: A alone
+      from slot 3: A and B, led by A
+
+    Servers
+      A: up, leader, holds 3 of 3 slots
+      B: up, follower, holds 3 of 3 slots
+
+    Replacements
+      device: done
+
+    Device: up
+      received: 5 messages, carrying 1 entry
+      peak storage: 2 votes, 1 entry, 21 bytes of text
+      storage now: 0 votes, 0 entries, 0 bytes of text
 
     """)
 }

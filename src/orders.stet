@@ -1,37 +1,37 @@
-// The orders to replace a server, and how far each has got.
+// The orders to replace a machine, and how far each has got.
 import ./cluster { Cluster }
-import ./protocol { Side }
+import ./protocol { Node, Side }
 
 pub type Stage = waiting | copying | done
 
 pub type Orders {
   // Both lists have the oldest first.
-  pub readonly given: List<Side> = [],    // all that weren't ignored
-  pub readonly waiting: List<Side> = [],  // those that haven't had their swap
+  pub readonly given: List<Node> = [],    // all that weren't ignored
+  pub readonly waiting: List<Node> = [],  // those that haven't had their swap
 }
 
 pub fn Orders.new() -> Orders { Orders {} }
 
-// Takes an order, unless the server has one that's unfinished.
-pub fn Orders.give(edit self, side: Side, cluster: Cluster) {
-  if @latest_stage(side, cluster) is not :done { return }
-  @given.push(side)
-  @waiting.push(side)
+// Takes an order, unless the machine has one that's unfinished.
+pub fn Orders.give(edit self, node: Node, cluster: Cluster) {
+  if @latest_stage(node, cluster) is not :done { return }
+  @given.push(node)
+  @waiting.push(node)
 }
 
-pub fn Orders.mark_swapped(edit self, side: Side) { @waiting.retain(each => each != side) }
+pub fn Orders.mark_swapped(edit self, node: Node) { @waiting.retain(each => each != node) }
 
 pub fn Orders.are_done(self, cluster: Cluster) -> Bool {
-  Side.all.all(side => @latest_stage(side, cluster) is :done)
+  @waiting.is_empty() and Side.all.all(side => @latest_stage(:server(side), cluster) is :done)
 }
 
 // Returns the stage of the order at this position in `given`.
 pub fn Orders.stage(self, index: Size, cluster: Cluster) -> Stage {
-  side = @given[index]
-  if @given[index + 1..].has(side) { :done } else { @latest_stage(side, cluster) }
+  node = @given[index]
+  if @given[index + 1..].has(node) { :done } else { @latest_stage(node, cluster) }
 }
 
-fn Orders.latest_stage(self, side: Side, cluster: Cluster) -> Stage {
-  if @waiting.has(side) { return :waiting }
-  if cluster.server(side).disk.is_new() { :copying } else { :done }
+fn Orders.latest_stage(self, node: Node, cluster: Cluster) -> Stage {
+  if @waiting.has(node) { return :waiting }
+  if node is :server(side) and cluster.server(side).disk.is_new() { :copying } else { :done }
 }

@@ -35,6 +35,7 @@ fn narrate(event: Event, committed: [Decree]) -> Text {
     :stopped(side) => "{side.label} is stopped to be replaced"
     :started_again(side) => "{side.label} is started again"
     :replaced(side) => "{side.label} is replaced"
+    :device_replaced => "the device is replaced"
     :stalled => "gave up waiting for the cluster to settle"
   }
 }
@@ -108,8 +109,8 @@ fn servers(run: Simulation) -> Text {
 
 fn replacements(run: Simulation) -> Text {
   var text = "Replacements\n"
-  for index, side in run.orders.given {
-    text.add("  {side.label}: {run.orders.stage(index, run.cluster).name}\n")
+  for index, node in run.orders.given {
+    text.add("  {script.name(node)}: {run.orders.stage(index, run.cluster).name}\n")
   }
 
   text

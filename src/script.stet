@@ -1,12 +1,12 @@
 // The script format, which has one step on each line.
 import ./network { Delay, Percent }
-import ./protocol { Node, Side }
+import ./protocol { Node }
 
 pub type Step =
   | log(Text)
   | crash(Node)
   | restart(Node)
-  | replace(Side)
+  | replace(Node)
   | cut(Node, Node)
   | heal(Node, Node)
   | loss(Percent)
@@ -20,7 +20,6 @@ pub table Problem | message: LogLine {
   unknown_step    | "expected log, crash, restart, replace, cut, heal, loss, duplicates, delay, wait or settle"
   no_entry        | "expected the entry's text"
   bad_machine     | "expected A, B or device"
-  bad_server      | "expected A or B"
   bad_link        | "expected two different machines, of A, B and device"
   bad_percent     | "expected a percentage from 0 to 100"
   bad_delay       | "expected a number of ticks from 1 to 10000"
@@ -39,10 +38,7 @@ pub fn parse_line(bytes: [u8]) -> Step? {
     "log" => if rest.is_empty() { fail Problem.no_entry } else { :log(rest) }
     "crash" => :crash(machine(rest) else fail Problem.bad_machine)
     "restart" => :restart(machine(rest) else fail Problem.bad_machine)
-    "replace" => {
-      some(:server(side)) = machine(rest) else fail Problem.bad_server
-      :replace(side)
-    }
+    "replace" => :replace(machine(rest) else fail Problem.bad_machine)
     "cut" | "heal" => {
       (one, other) = link(rest) else fail Problem.bad_link
       if verb == "cut" { :cut(one, other) } else { :heal(one, other) }
@@ -83,7 +79,7 @@ pub fn line_of(step: Step) -> Text {
     :log(entry) => "log {entry}"
     :crash(node) => "crash {name(node)}"
     :restart(node) => "restart {name(node)}"
-    :replace(side) => "replace {side.label}"
+    :replace(node) => "replace {name(node)}"
     :cut(one, other) => "cut {name(one)} {name(other)}"
     :heal(one, other) => "heal {name(one)} {name(other)}"
     :loss(chance) => "loss {chance}%"
@@ -94,7 +90,7 @@ pub fn line_of(step: Step) -> Text {
   }
 }
 
-fn name(node: Node) -> Str {
+pub fn name(node: Node) -> Str {
   match node {
     :server(side) => side.label
     :device => "device"

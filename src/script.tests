@@ -5,8 +5,9 @@ test parse_line {
   "log\tlog"                 => :log("log")
   "crash A"                  => :crash(:server(:a))
   "restart device"           => :restart(:device)
-  "replace A"                => :replace(:a)
-  "replace b"                => :replace(:b)
+  "replace A"                => :replace(:server(:a))
+  "replace b"                => :replace(:server(:b))
+  "replace DEVICE"           => :replace(:device)
   "cut a  b"                 => :cut(:server(:a), :server(:b))
   "heal device B"            => :heal(:device, :server(:b))
   "loss 100%"                => :loss(100)
@@ -22,7 +23,7 @@ test "a line that isn't a step is refused, with the reason" {
   expect parse_line("explode A") fails :unknown_step
   expect parse_line("log ") fails :no_entry
   expect parse_line(each("crash", "crash desk", "restart A B")) fails :bad_machine
-  expect parse_line(each("replace", "replace device", "replace C", "replace A B")) fails :bad_server
+  expect parse_line(each("replace", "replace desk", "replace C", "replace A B")) fails :bad_machine
   expect parse_line(each("cut A", "cut A a", "heal A B device")) fails :bad_link
   expect parse_line(each("loss 101", "loss -1", "duplicates half")) fails :bad_percent
   expect parse_line(each("delay 0", "delay 10001", "delay 4294967296")) fails :bad_delay
@@ -35,6 +36,7 @@ test "a step is written as it's read" {
     "crash A",
     "restart device",
     "replace B",
+    "replace device",
     "cut B device",
     "heal A B",
     "loss 30%",

@@ -116,7 +116,7 @@ fn Simulation.apply(edit self, step: Step) {
       @power_on(node)
       if node is :server(side) { @cluster.restart(side) }
     }
-    :replace(side) => @orders.give(side, @cluster)
+    :replace(node) => @orders.give(node, @cluster)
     :cut(one, other) => @cuts.extend([(one, other), (other, one)])
     :heal(one, other) => @cuts.retain(link => link != (one, other) and link != (other, one))
     :loss(percent) => @network.loss = percent
@@ -198,7 +198,22 @@ fn Simulation.advance_orders(edit self) {
 
   // The timeline shows a change of membership before what an order does about it.
   @journal.watch_log(@now, @cluster)
-  for side in copy @orders.waiting { @advance_order(side) }
+  for node in copy @orders.waiting {
+    match node {
+      :server(side) => @advance_order(side)
+      :device => @advance_device_order()
+      :desk => panic("no script can name the desk")
+    }
+  }
+}
+
+fn Simulation.advance_device_order(edit self) {
+  if not @cluster.can_spare_device() { return }
+
+  @cluster.replace_device()
+  @power_on(:device)
+  @orders.mark_swapped(:device)
+  @journal.note_new_device(@now)
 }
 
 fn Simulation.advance_order(edit self, side: Side) {
@@ -276,7 +291,7 @@ fn Simulation.swap(edit self, side: Side) {
 
   @cluster.replace(side)
   @power_on(:server(side))
-  @orders.mark_swapped(side)
+  @orders.mark_swapped(:server(side))
   @journal.note(@now, :replaced(side))
 }
 

@@ -417,7 +417,7 @@ test "a restart keeps a server's disk and wipes its memory, whether or not it ha
 
 // The rest are about replacing a server.
 
-fn Simulation.stages(self) -> List<(Side, orders.Stage)> {
+fn Simulation.stages(self) -> List<(Node, orders.Stage)> {
   List.filled_by(
     @orders.given.size,
     index => (@orders.given[index], @orders.stage(index, @cluster)),
@@ -425,57 +425,61 @@ fn Simulation.stages(self) -> List<(Side, orders.Stage)> {
 }
 
 test "an order goes ahead only as time passes, and takes no slot" {
-  var simulation = after(1, [:log("pump"), :settle, :crash(b), :settle, :replace(:b), :wait(0)])
-  expect simulation.stages() == [(:b, :waiting)] and simulation.cluster.b.disk.log.size == 1
+  var simulation = after(1, [:log("pump"), :settle, :crash(b), :settle, :replace(b), :wait(0)])
+  expect simulation.stages() == [(b, :waiting)] and simulation.cluster.b.disk.log.size == 1
 
   simulation.apply(:wait(1))
-  expect simulation.stages() == [(:b, :copying)] and simulation.cluster.b.disk.log.is_empty()
+  expect simulation.stages() == [(b, :copying)] and simulation.cluster.b.disk.log.is_empty()
   expect simulation.is_up(b) and simulation.cluster.committed.size == 2
 }
 
 test "another order for a server is ignored until its first is done" {
-  var simulation = after(1, [:crash(b), :settle, :cut(a, b), :replace(:b), :replace(:b), :wait(1)])
-  for step in [Step.replace(:b), :heal(a, b), :settle] { simulation.apply(step) }
-  expect simulation.stages() == [(:b, :done)] and simulation.cluster.b.disk.generation == 1
+  var simulation = after(1, [:crash(b), :settle, :cut(a, b), :replace(b), :replace(b), :wait(1)])
+  for step in [Step.replace(b), :heal(a, b), :settle] { simulation.apply(step) }
+  expect simulation.stages() == [(b, :done)] and simulation.cluster.b.disk.generation == 1
 
-  simulation.apply(:replace(:b))
-  expect simulation.stages() == [(:b, :done), (:b, :waiting)]
+  simulation.apply(:replace(b))
+  expect simulation.stages() == [(b, :done), (b, :waiting)]
 }
 
 test "after the swap, crash and restart act on the new machine, and cancel nothing" (seed: u64) {
-  swapped: List<Step> = [:log("pump"), :settle, :crash(b), :settle, :replace(:b), :wait(1)]
+  swapped: List<Step> = [:log("pump"), :settle, :crash(b), :settle, :replace(b), :wait(1)]
   var simulation = Simulation.play(seed, swapped + [:crash(b)])
-  expect simulation.stages() == [(:b, :copying)] and not simulation.is_up(b)
+  expect simulation.stages() == [(b, :copying)] and not simulation.is_up(b)
 
   for step in [Step.restart(b), :settle] { simulation.apply(step) }
-  expect simulation.stages() == [(:b, :done)] and simulation.cluster.b.disk.generation == 1
+  expect simulation.stages() == [(b, :done)] and simulation.cluster.b.disk.generation == 1
 }
 
 test "an order is done when the new machine holds its slot, even if it's out again by then" {
-  var simulation = after(1, [:delay(1), :crash(b), :settle, :replace(:b)])
+  var simulation = after(1, [:delay(1), :crash(b), :settle, :replace(b)])
   while simulation.cluster.membership() is :alone(_) { simulation.tick() }
-  expect simulation.stages() == [(:b, :copying)]
+  expect simulation.stages() == [(b, :copying)]
 
   for step in [Step.crash(b), :wait(100), :restart(b)] { simulation.apply(step) }
   while simulation.cluster.b.disk.log.size < 2 { simulation.tick() }
-  expect simulation.stages() == [(:b, :done)] and simulation.cluster.membership() == :alone(:a)
+  expect simulation.stages() == [(b, :done)] and simulation.cluster.membership() == :alone(:a)
 }
 
 test "a half-copied log that says its server is alone doesn't get the other's disk destroyed" {
   history = [Step.crash(a)] + List.filled(300, Step.log("pump")) + [:settle, :restart(a), :settle]
-  var simulation = after(1, history + [:crash(b), :settle, :replace(:b)])
+  var simulation = after(1, history + [:crash(b), :settle, :replace(b)])
   while simulation.cluster.b.disk.log.size != 64 { simulation.tick() }
   expect simulation.cluster.b.disk.membership() == :alone(:b)
 
-  for step in [Step.crash(a), :replace(:a), :settle] { simulation.apply(step) }
-  expect simulation.stages() == [(:b, :copying), (:a, :waiting)]
+  for step in [Step.crash(a), :replace(a), :settle] { simulation.apply(step) }
+  expect simulation.stages() == [(b, :copying), (a, :waiting)]
   expect simulation.cluster.a.disk.entry_count() == 300
 }
 
 // What the orders have done, in order.
 fn Simulation.order_events(self) -> List<journal.Event> {
   @journal.events.filter_map(((_, event)) => {
-    if event is :stopped(_) | :started_again(_) | :replaced(_) { event } else { none }
+    if event is :stopped(_) | :started_again(_) | :replaced(_) | :device_replaced {
+      event
+    } else {
+      none
+    }
   })
 }
 
@@ -485,7 +489,7 @@ test "a member is stopped just when the log can spare it, whichever machines and
   needed: List<Step> = [:crash(own), :crash(other), :crash(:device), :cut(other, :device)]
   not_needed: List<Step> = [:cut(a, b), :cut(own, :device)]
   failures = (needed + not_needed).filter(_ => each(false, true))
-  simulation = after(1, failures + [:replace(side), :wait(1)])
+  simulation = after(1, failures + [:replace(:server(side)), :wait(1)])
   is_stopped = not failures.any(failure => needed.has(failure))
   expect simulation.order_events() == if is_stopped { [journal.Event.stopped(side)] } else { [] }
   expect simulation.is_up(own) == not (is_stopped or failures.has(:crash(own)))
@@ -493,8 +497,7 @@ test "a member is stopped just when the log can spare it, whichever machines and
 
 test "a member isn't stopped while the other lacks a committed slot" {
   // B has voted for the entry, and A doesn't hear of it.
-  var simulation =
-    after(1, [:delay(1), :log("pump"), :wait(3), :cut(a, b), :replace(:b), :wait(10)])
+  var simulation = after(1, [:delay(1), :log("pump"), :wait(3), :cut(a, b), :replace(b), :wait(10)])
   expect simulation.logged() == ["pump"] and simulation.order_events().is_empty()
 
   for step in [Step.heal(a, b), :wait(5)] { simulation.apply(step) }
@@ -509,7 +512,7 @@ test "an order starts its server again when the quorum is lost, unless the scrip
   )
 
   is_crashed = each(false, true)
-  var simulation = after(1, [:replace(:b), :wait(5)])
+  var simulation = after(1, [:replace(b), :wait(5)])
   if is_crashed { simulation.apply(:crash(b)) }
   for step in [failure, :log("pump"), :settle] { simulation.apply(step) }
   expect simulation.order_events().has(:started_again(:b)) == not is_crashed
@@ -517,13 +520,13 @@ test "an order starts its server again when the quorum is lost, unless the scrip
   expect simulation.logged().is_empty() == is_crashed
 
   for step in [repair, :settle] { simulation.apply(step) }
-  expect simulation.stages() == [(:b, :done)] and simulation.logged() == ["pump"]
+  expect simulation.stages() == [(b, :done)] and simulation.logged() == ["pump"]
 }
 
 test "a server that's started again remembers only its disk" {
   var simulation = after(1, [:crash(:device), :cut(a, b), :wait(30), :restart(:device)])
   expect not simulation.cluster.b.hears_peer()
-  for step in [Step.replace(:b), :wait(1), :crash(:device), :wait(1)] { simulation.apply(step) }
+  for step in [Step.replace(b), :wait(1), :crash(:device), :wait(1)] { simulation.apply(step) }
   expect simulation.order_events() == [:stopped(:b), :started_again(:b)]
   expect simulation.cluster.b.hears_peer()
 }
@@ -531,39 +534,39 @@ test "a server that's started again remembers only its disk" {
 test "an order starts its server again if that server's last request votes the other out" {
   // B's request to remove A leaves at tick 22.
   asked: List<Step> = [:delay(1), :cut(a, b), :cut(a, :device), :wait(22), :heal(a, :device)]
-  var simulation = Simulation.play(1, asked + [:replace(:b), :log("pump")])
+  var simulation = Simulation.play(1, asked + [:replace(b), :log("pump")])
   expect simulation.order_events() == [:stopped(:b), :started_again(:b)]
   expect simulation.cluster.membership() == :alone(:b) and simulation.logged() == ["pump"]
 
   for step in [Step.heal(a, b), :settle] { simulation.apply(step) }
-  expect simulation.stages() == [(:b, :done)]
+  expect simulation.stages() == [(b, :done)]
 }
 
 test "the other's crash starts a server again up to the tick that votes it out, and not after" {
   ticks = u32(each(1..24))
-  var simulation = after(1, [:delay(1), :replace(:b), :wait(ticks)])
+  var simulation = after(1, [:delay(1), :replace(b), :wait(ticks)])
   is_member = simulation.cluster.membership().has(:b)
   expect is_member == (ticks < 23)
   for step in [Step.crash(a), :wait(100)] { simulation.apply(step) }
-  expect simulation.is_up(b) == is_member and simulation.stages() == [(:b, :waiting)]
+  expect simulation.is_up(b) == is_member and simulation.stages() == [(b, :waiting)]
 }
 
 test "a server that votes for its own removal is swapped before it can be let back in" {
   // A has the device's promise, and proposes the removal at tick 22.
-  simulation = Simulation.play(1, [:delay(1), :replace(:b), :wait(22), :crash(:device)])
+  simulation = Simulation.play(1, [:delay(1), :replace(b), :wait(22), :crash(:device)])
   expect simulation.order_events() == [:stopped(:b), :started_again(:b), :replaced(:b)]
-  expect simulation.stages() == [(:b, :done)]
+  expect simulation.stages() == [(b, :done)]
 }
 
 test "a restart starts a server that an order has stopped, and the order stops it again" {
-  var simulation = after(1, [:replace(:b), :wait(5), :restart(b)])
+  var simulation = after(1, [:replace(b), :wait(5), :restart(b)])
   expect simulation.is_up(b)
   simulation.apply(:settle)
   expect simulation.order_events() == [:stopped(:b), :stopped(:b), :replaced(:b)]
 }
 
 test "a machine that an order has stopped hears nothing and does nothing" (seed: u64) {
-  var simulation = after(seed, [:wait(10), :replace(:b), :log("pump")])
+  var simulation = after(seed, [:wait(10), :replace(b), :log("pump")])
   before = copy simulation.cluster.b
   simulation.apply(:wait(20))
   expect simulation.cluster.b == before
@@ -571,8 +574,9 @@ test "a machine that an order has stopped hears nothing and does nothing" (seed:
 
 test "either server is replaced while entries keep being committed" (seed: u64) {
   side = each(Side.all)
-  var simulation = after(seed, List.filled(1000, Step.log("pump")) + [:wait(400), :replace(side)])
-  while simulation.stages() != [(side, :done)] { simulation.tick() }
+  var simulation =
+    after(seed, List.filled(1000, Step.log("pump")) + [:wait(400), :replace(:server(side))])
+  while simulation.stages() != [(:server(side), :done)] { simulation.tick() }
   expect simulation.logged().size < 1000
 }
 
@@ -583,12 +587,12 @@ test "settling doesn't give up on a copy that's getting further, though it has n
   }
 
   start = simulation.now
-  for step in [Step.delay(15), :replace(:b), :settle] { simulation.apply(step) }
-  expect simulation.stages() == [(:b, :done)] and simulation.now > start + 1300
+  for step in [Step.delay(15), :replace(b), :settle] { simulation.apply(step) }
+  expect simulation.stages() == [(b, :done)] and simulation.now > start + 1300
 }
 
 test "a swap doesn't put off giving up" {
-  var simulation = after(1, [:log("pump"), :settle, :crash(b), :settle, :cut(a, b), :replace(:b)])
+  var simulation = after(1, [:log("pump"), :settle, :crash(b), :settle, :cut(a, b), :replace(b)])
   start = simulation.now
   simulation.apply(:settle)
   expect simulation.journal.events.last() == (start + 1060, :stalled)
@@ -598,14 +602,14 @@ test "the log keeps going if the device or a link to it fails during a replaceme
   side = each(Side.all)
   failure: Step = each(Step.crash(:device), :cut(:server(side.other()), :device))
   for ticks in 0..50 {
-    start: List<Step> = [:log("pump"), :replace(side), :wait(u32(ticks))]
+    start: List<Step> = [:log("pump"), :replace(:server(side)), :wait(u32(ticks))]
     var simulation = after(seed, start + [failure, :log("valve"), :wait(150)])
     expect simulation.logged() == ["pump", "valve"]
   }
 }
 
 // The device votes B out at tick 23, and A would hear of it at tick 24.
-const voted_out: List<Step> = [:delay(1), :replace(:b), :wait(23)]
+const voted_out: List<Step> = [:delay(1), :replace(b), :wait(23)]
 
 // The same, but the device's answer is dropped.
 const voted_out_unheard: List<Step> =
@@ -616,7 +620,7 @@ test "a server that's voted out is started again if the other can't learn that f
   start = each(voted_out, voted_out_unheard)
   simulation = Simulation.play(1, start + [failure, :log("pump")])
   expect simulation.order_events() == [:stopped(:b), :started_again(:b), :replaced(:b)]
-  expect simulation.logged() == ["pump"] and simulation.stages() == [(:b, :done)]
+  expect simulation.logged() == ["pump"] and simulation.stages() == [(b, :done)]
 }
 
 test "a server that's voted out stays stopped while the other can reach the device" {
@@ -630,7 +634,7 @@ test "a server that's voted out isn't started again if the script has crashed it
   expect simulation.logged().is_empty() and not simulation.is_up(b)
 
   for step in [Step.heal(a, :device), :settle] { simulation.apply(step) }
-  expect simulation.logged() == ["pump"] and simulation.stages() == [(:b, :done)]
+  expect simulation.logged() == ["pump"] and simulation.stages() == [(b, :done)]
 }
 
 test "a server that's voted out is started again only once the other is running" {
@@ -647,14 +651,14 @@ test "a vote that only the old machine had to clear is cleared all the same" {
   var simulation = Simulation.play(1, stranded)
   expect simulation.journal.storage.entries == 1
 
-  for step in [Step.replace(:a), :settle] { simulation.apply(step) }
-  expect simulation.stages() == [(:a, :done)] and simulation.journal.storage == Storage {}
+  for step in [Step.replace(a), :settle] { simulation.apply(step) }
+  expect simulation.stages() == [(a, :done)] and simulation.journal.storage == Storage {}
 }
 
 test "orders that meet a flickering failure all finish, and then nothing changes" (seed: u64) {
   var rng = random.new(seed), simulation = Simulation.new(seed)
   for _ in 0..15 {
-    for _ in 0..rng.between(1, 3) { simulation.apply(:replace(Side.all[rng.below(2)])) }
+    for _ in 0..rng.between(1, 3) { simulation.apply(:replace(:server(Side.all[rng.below(2)]))) }
     simulation.apply(simulation.flicker(edit rng))
     simulation.apply(:settle)
     expect simulation.stages().all(((_, stage)) => stage is :done)

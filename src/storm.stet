@@ -39,7 +39,7 @@ fn Scatter.fill_place<E>(edit self, emit: fn(Step) fails E) {
   @places -= 1
   while @orders > 0 and (@places <= 0 or @rng.below(@orders + @places) < @orders) {
     @orders -= 1
-    emit(:replace(Side.all[@rng.below(2)]))
+    emit(:replace(:server(Side.all[@rng.below(2)])))
   }
 }
 

@@ -49,6 +49,8 @@ test "replacements of both servers are spread through the script" {
   steps = storm_steps(1, 200, 100)
   for quarter in steps.chunks(steps.size.ceil_div(4)) {
     expect 15 <= quarter.count(step => step is :replace(_)) <= 35
-    expect quarter.has(:replace(:a)) and quarter.has(:replace(:b))
+    expect quarter.has(:replace(:server(:a))) and quarter.has(:replace(:server(:b)))
   }
+
+  expect not steps.has(:replace(:device))
 }
