@@ -415,7 +415,7 @@ test "a restart keeps a server's disk and wipes its memory, whether or not it ha
   expect not simulation.cluster.server(side).hears_peer()
 }
 
-// The rest are about replacing a server.
+// These are about replacing a server.
 
 fn Simulation.stages(self) -> List<(Node, orders.Stage)> {
   List.filled_by(
@@ -657,9 +657,11 @@ test "a vote that only the old machine had to clear is cleared all the same" {
 
 test "orders that meet a flickering failure all finish, and then nothing changes" (seed: u64) {
   var rng = random.new(seed), simulation = Simulation.new(seed)
+  swaps_device = each(false, true)
   for _ in 0..15 {
     for _ in 0..rng.between(1, 3) { simulation.apply(:replace(:server(Side.all[rng.below(2)]))) }
     simulation.apply(simulation.flicker(edit rng))
+    if swaps_device { simulation.apply(:replace(:device)) }
     simulation.apply(:settle)
     expect simulation.stages().all(((_, stage)) => stage is :done)
     simulation.expect_no_change()
@@ -667,4 +669,129 @@ test "orders that meet a flickering failure all finish, and then nothing changes
 
   expect simulation.logged() == simulation.cluster.desk.entries
   expect not simulation.journal.events.any(((_, event)) => event is :stalled)
+}
+
+// The rest are about replacing the device.
+
+test "the device is swapped in the next tick, whichever machines and links have failed" {
+  possible: List<Step> = [
+    :crash(a),
+    :crash(b),
+    :crash(:device),
+    :cut(a, b),
+    :cut(a, :device),
+    :cut(b, :device),
+  ]
+  failures = possible.filter(_ => each(false, true))
+  var plain = after(1, [Step.log("pump"), :settle] + failures)
+  var simulation = after(1, [Step.log("pump"), :settle] + failures + [:replace(:device), :wait(0)])
+  expect simulation.stages() == [(:device, :waiting)]
+
+  plain.tick()
+  simulation.tick()
+  expect simulation.stages() == [(:device, :done)] and simulation.is_up(:device)
+
+  // It takes no slot, sends no message and mends nothing else.
+  expect simulation.cluster.committed == plain.cluster.committed
+  expect simulation.cluster.sent_count == plain.cluster.sent_count
+  expect simulation.cuts == plain.cuts
+  expect simulation.is_up(a) == plain.is_up(a) and simulation.is_up(b) == plain.is_up(b)
+}
+
+// The device has voted for an entry that B lacks, and A would hear of it in the next tick.
+const voted_for_entry: List<Step> = [:delay(1), :crash(b), :log("pump"), :wait(27)]
+
+test "a running device is swapped in the tick that its last vote is saved" {
+  simulation = Simulation.play(1, voted_for_entry + [:replace(:device)])
+  expect simulation.journal.events.last_items(3)
+    == [(31, :device_voted(1)), (31, :new_membership(1, :alone(:a))), (32, :device_replaced)]
+  expect simulation.journal.storage == Storage {} and simulation.journal.peak.votes == 2
+}
+
+test "a stopped device isn't destroyed with a vote that a member lacks" {
+  stranded = voted_for_entry + [:crash(:device), :replace(:device), :settle, :replace(:device)]
+  var simulation = Simulation.play(1, stranded)
+  expect simulation.stages() == [(:device, :waiting)] and not simulation.is_up(:device)
+  expect simulation.journal.storage.entries == 1
+
+  for step in [Step.restart(each(b, Node.device)), :log("valve"), :settle] {
+    simulation.apply(step)
+  }
+
+  expect simulation.stages() == [(:device, :done)] and simulation.logged() == ["pump", "valve"]
+  expect simulation.journal.storage == Storage {}
+}
+
+test "an entry that only a dead leader and the device voted for outlives the order" {
+  steps = voted_for_entry + [:crash(a), :replace(:device), :settle, :restart(b)]
+  simulation = Simulation.play(1, steps)
+  expect simulation.cluster.b.disk.log[0].batch.entries == ["pump"]
+  expect simulation.stages() == [(:device, :done)] and simulation.cluster.membership() == :alone(:b)
+}
+
+test "a vote that can't be cleared goes with the device, and is never said to be forgotten" {
+  var simulation = Simulation.play(1, voted_for_entry + [:cut(a, :device), :restart(b)])
+  expect simulation.journal.storage.entries == 1
+
+  for step in [Step.replace(:device), :settle] { simulation.apply(step) }
+  expect simulation.journal.storage == Storage {} and simulation.is_at_rest()
+
+  for step in [Step.crash(a), :settle] { simulation.apply(step) }
+  expect simulation.cluster.membership() == :alone(:b)
+  expect not simulation.journal.events.any(((_, event)) => event == :device_forgot(0))
+}
+
+test "what was sent to or from the old device still arrives" {
+  // B asks at tick 20, the device answers at tick 21, and with that answer B proposes.
+  ticks = u32(each(20, 21))
+  simulation = after(1, [:delay(1), :crash(a), :wait(ticks), :replace(:device), :wait(22 - ticks)])
+  expect simulation.stages() == [(:device, :done)]
+    and simulation.cluster.b.disk.proposal is not none
+}
+
+test "after the swap, crash and restart act on the new device" {
+  var simulation = Simulation.play(1, [:replace(:device), :wait(1), :crash(:device), :crash(b)])
+  expect simulation.cluster.committed.is_empty() and not simulation.is_up(:device)
+
+  for step in [Step.restart(:device), :settle] { simulation.apply(step) }
+  expect simulation.cluster.membership() == :alone(:a) and simulation.cluster.device_generation == 1
+}
+
+test "a new device doesn't let a removed server lead, though the only member is down" (seed: u64) {
+  (gone, member) = each((a, b), (b, a))
+  removed: List<Step> = [:crash(gone), :settle, :log("pump"), :settle, :crash(member)]
+  swapped: List<Step> = [:replace(:device), :settle, :restart(gone), :log("valve")]
+  simulation = Simulation.play(seed, removed + swapped)
+  expect simulation.stages() == [(:device, :done)] and simulation.logged() == ["pump"]
+  expect simulation.cluster.a.disk.log.is_empty() or simulation.cluster.b.disk.log.is_empty()
+}
+
+test "the older order goes first, so a server may be started again before the device is swapped" {
+  stopped: List<Step> = [:replace(b), :wait(5)]
+  expect after(1, stopped + [:replace(:device), :wait(1)]).order_events()
+    == [:stopped(:b), :device_replaced]
+  expect after(1, stopped + [:crash(:device), :replace(:device), :wait(1)]).order_events()
+    == [:stopped(:b), :started_again(:b), :device_replaced, :stopped(:b)]
+}
+
+test "a server is voted out whenever the device is replaced, before or after it fails" (seed: u64) {
+  side = each(Side.all)
+  crash: Step = :crash(:server(side))
+  (first, second) = each((crash, Step.replace(:device)), (Step.replace(:device), crash))
+  for ticks in 0..50 {
+    steps: List<Step> = [:log("pump"), :wait(5), first, :wait(u32(ticks)), second, :log("valve")]
+    simulation = Simulation.play(seed, steps)
+    expect simulation.logged() == ["pump", "valve"] and simulation.is_at_rest()
+    expect simulation.cluster.membership() == :alone(side.other())
+  }
+}
+
+test "a server's order finishes whenever the device dies and is replaced" (seed: u64) {
+  node = each(a, b)
+  for ticks in 0..50 {
+    start: List<Step> = [:log("pump"), :replace(node), :wait(u32(ticks))]
+    simulation = Simulation.play(seed, start + [:crash(:device), :replace(:device), :log("valve")])
+    expect simulation.stages() == [(node, :done), (:device, :done)]
+    expect simulation.logged() == ["pump", "valve"] and simulation.is_at_rest()
+  }
 }

@@ -20,6 +20,24 @@ test "after any storm, both servers hold every entry, and the device holds none"
   expect run.cluster.a.disk.generation + run.cluster.b.disk.generation == run.orders.given.size
 }
 
+test "any storm ends well, though the device is ordered replaced after each wait" (seed: u64) {
+  var steps = List<Step>()
+  for step in storm_steps(seed, 25, replacements: each(0, 10)) {
+    steps.push(step)
+    if step is :wait(_) { steps.push(:replace(:device)) }
+  }
+
+  written: List<Text> = steps.filter_map(step => if step is :log(entry) { entry } else { none })
+  run = Simulation.play(seed, steps)
+  for server in [run.cluster.a, run.cluster.b] {
+    expect server.disk.log.flat_map(decree => decree.batch.entries) == written
+    expect server.disk.membership() is :both(_)
+  }
+
+  expect run.journal.storage == Storage {} and run.orders.are_done(run.cluster)
+  expect run.cluster.device_generation == run.orders.given.count(node => node is :device)
+}
+
 test "a made-up script has as many failures as were asked for" (seed: u64, failures: u8) {
   count = storm_steps(seed, failures).count(step => {
     step is :crash(_) | :cut(_, _) | :loss(1..=100) | :duplicates(1..=100) | :delay(4..=100)

@@ -33,6 +33,14 @@ expect_line "Log: $(grep -c '^log ' script) committed, 0 waiting"
 expect_line '  storage now: 0 votes, 0 entries, 0 bytes of text'
 if grep -E '^  [AB]: (waiting|copying)$' report; then echo "an order didn't finish"; exit 1; fi
 
+# The same storm, with an order for the device after every wait.
+awk '{ print } /^wait / { print "replace device" }' script > swaps
+"$PROGRAM" run swaps > report
+expect_line "Log: $(grep -c '^log ' swaps) committed, 0 waiting"
+expect_line '  storage now: 0 votes, 0 entries, 0 bytes of text'
+expect_line '  device: done'
+if grep -E ': (waiting|copying)$' report; then echo "an order didn't finish"; exit 1; fi
+
 "$PROGRAM" random --seed 7 --failures 5000 > script
 "$PROGRAM" run script > report
 expect_line "Log: $(grep -c '^log ' script) committed, 0 waiting"
