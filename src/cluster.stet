@@ -95,7 +95,9 @@ pub spec fn Cluster.generation(self, side: Side) -> Int {
 }
 
 pub spec fn Cluster.has_machines_of(self, before: Cluster) -> Bool {
-  @generation(:a) == before.generation(:a) and @generation(:b) == before.generation(:b)
+  @generation(:a) == before.generation(:a)
+    and @generation(:b) == before.generation(:b)
+    and @device_generation == before.device_generation
 }
 
 // The device has never been asked anything, and neither server is about to ask it.
@@ -104,7 +106,7 @@ pub spec fn Cluster.leaves_device_alone(self) -> Bool {
     and @b.disk.device_asked == 0
     and @silence(:a) < 20
     and @silence(:b) < 20
-    and @device == Device.new()
+    and (@device == Device.new() or (@device_generation > 0 and storage.votes_held(@device) == 0))
     and every _, message in @wire { message is not :to_device(_, _, _) }
 }
 
@@ -188,8 +190,20 @@ pub fn Cluster.replace(edit self, side: Side) {
   }
 }
 
-// Says whether every member has saved each slot that the device holds a vote in.
+// Every member's log has each decree that the device holds a vote for.
+pub spec fn Cluster.has_saved_votes(self) -> Bool {
+  @has_saved_vote(@device.forgotten) and @has_saved_vote(@device.forgotten + 1)
+}
+
+spec fn Cluster.has_saved_vote(self, slot: Int) -> Bool {
+  some(decree) = moves.device_vote(@device, slot) else return true
+  (not @membership().has(:a) or @a.disk.log.get(slot) == decree)
+    and (not @membership().has(:b) or @b.disk.log.get(slot) == decree)
+}
+
 pub fn Cluster.can_spare_device(self) -> Bool {
+  claim result == @has_saved_votes()
+
   // No member is more than a slot behind, so that's the only slot that one can lack.
   @device.vote(@saved_by_members()) is none
 }
@@ -199,11 +213,32 @@ pub fn Cluster.can_spare_device(self) -> Bool {
 // A blank one would help a removed server to decide an old slot again, and would break the old
 // one's promises. So it's told where the servers stand, which covers what they asked of that one.
 pub fn Cluster.replace_device(edit self) {
-  proved require @can_spare_device()
+  proved require @has_saved_votes()
 
+  // Nothing else changes, and nothing is sent.
+  claim identical(self, Cluster {
+    ..old self,
+    device: @device,
+    device_generation: @device_generation,
+  })
+
+  claim @device_generation == old @device_generation + 1 and storage.votes_held(@device) == 0
+
+  // The new device has room for the open slot, and would vote there for the servers' latest ballot.
+  claim 0 <= @committed.size - @device.forgotten < 2
+  claim moves.device_is_open(@device, @committed.size, max(@a.disk.promised, @b.disk.promised))
+
+  spec before = @world()
   slot = @saved_by_members()
   @device = Device.starting_at(slot, @highest_promise(slot), @highest_promise(slot + 1))
   @device_generation += 1
+
+  spec after = @world()
+  proof safety.swapping_device(before, @device)
+  prove identical(after, World { ..before, device: @device })
+  prove every _, sent in @wire { after.bears_out(sent) } by {
+    safety.message_stays_true(before, after, sent)
+  }
 }
 
 // Returns how many slots every member has saved.

@@ -176,9 +176,12 @@ spec fn is_on_disk(disk: Disk, note: Note) -> Bool {
         and ballot == disk.promised
         and earlier == disk.proposal
     }
+    :prepare(slot, ballot) => {
+      disk.joins_from is none and slot == disk.log.size and ballot == disk.promised
+    }
     :accept(slot, proposal) => slot == disk.log.size and disk.proposal == proposal
     :outcome(slot, decrees) => is_excerpt(disk.log, slot, decrees)
-    :status | :prepare(_, _) | :outbid(_, _) => true
+    :status | :outbid(_, _) => true
   }
 }
 
@@ -189,12 +192,18 @@ pub spec fn device_is_open(device: Device, slot: Int, ballot: Int) -> Bool {
   index >= 2 or (device.cells[index] is :open(promised) and promised <= ballot)
 }
 
+pub spec fn device_promise(device: Device, slot: Int) -> Int {
+  index = slot - device.forgotten
+  if 0 <= index < 2 and device.cells[index] is :open(promised) { promised } else { 0 }
+}
+
 pub spec fn device_vote(device: Device, slot: Int) -> Decree? {
   index = slot - device.forgotten
   if 0 <= index < 2 and device.cells[index] is :voted(decree) { decree } else { none }
 }
 
-// The device forgets only what's released, takes back no promise, and votes only as it's asked to.
+// The device forgets only what's released, takes back no promise, and promises and votes only as
+// it's asked to.
 pub spec fn is_device_move(before: Device, after: Device, released: Size, note: Note) -> Bool {
   after.forgotten == max(before.forgotten, released)
     and is_cell_move(before, after, after.forgotten, note)
@@ -205,7 +214,11 @@ spec fn is_cell_move(before: Device, after: Device, slot: Int, note: Note) -> Bo
   index = slot - after.forgotten
   if not (0 <= index < 2) { return false }
   match after.cells[index] {
-    :open(promised) => device_is_open(before, slot, promised)
+    :open(promised) => {
+      is_asked = note is :prepare(asked, ballot) and asked == slot and ballot == promised
+      device_is_open(before, slot, promised)
+        and (is_asked or promised == device_promise(before, slot))
+    }
     :voted(decree) => {
       is_asked = note is :accept(asked, proposal)
         and asked == slot

@@ -1,7 +1,7 @@
 // Why the moves in moves.stet are safe: what's true of the whole cluster between any two of them.
 // None of this is in the built program.
 import ./device { Device }
-import ./moves { device_is_open, device_vote, entry_count, voters }
+import ./moves { device_is_open, device_promise, device_vote, entry_count, voters }
 import ./protocol { Batch, Decree, Message, Note, Proposal, Side }
 import ./server { Disk, Input }
 
@@ -53,6 +53,7 @@ spec fn World.server_backs(self, side: Side, slot: Int, ballot: Int) -> Bool {
 }
 
 spec fn World.device_backs(self, slot: Int, ballot: Int) -> Bool {
+  if voters(@committed, slot) is :alone(_) { return false }
   device_is_open(@device, slot, ballot)
     or (@win(slot) is some(win) and win.by_device and win.bid.proposal.ballot <= ballot)
 }
@@ -109,6 +110,15 @@ spec fn World.device_is_sound(self) -> Bool {
   @is_released(@device.forgotten)
     and @vote_is_committed(@device.forgotten)
     and @vote_is_committed(@device.forgotten + 1)
+    and @promise_is_shared(@device.forgotten)
+    and @promise_is_shared(@device.forgotten + 1)
+}
+
+// The device promises only what a server has promised first, so a new one can be told as much
+// without asking the old one.
+spec fn World.promise_is_shared(self, slot: Int) -> Bool {
+  ballot = device_promise(@device, slot)
+  ballot == 0 or not @server_backs(:a, slot, ballot - 1) or not @server_backs(:b, slot, ballot - 1)
 }
 
 spec fn World.vote_is_committed(self, slot: Int) -> Bool {
@@ -192,9 +202,10 @@ spec fn World.server_said(self, side: Side, note: Note) -> Bool {
           }
         }
     }
+    :prepare(slot, ballot) => not @server_backs(side, slot, ballot - 1)
     :accept(slot, proposal) => @history.bids.has(Bid { slot, by: side, proposal })
     :outcome(slot, decrees) => moves.is_excerpt(@committed, slot, decrees)
-    :status | :prepare(_, _) | :outbid(_, _) => true
+    :status | :outbid(_, _) => true
   }
 }
 
@@ -233,6 +244,23 @@ pub spec fn World.after_swap(self, side: Side, blank: Disk, other: Disk) -> Worl
   } else {
     World { ..self, a: other, b: blank }
   }
+}
+
+// This device has no votes, starts where the slowest member's log ends, and has promised all that a
+// server has. The old one holds no vote from there on.
+pub spec fn World.may_swap_in(self, device: Device) -> Bool {
+  first = device.forgotten
+  @is_released(first)
+    and not @is_released(first + 1)
+    and device_vote(@device, first) is none
+    and @keeps_promises(device, first)
+    and @keeps_promises(device, first + 1)
+}
+
+spec fn World.keeps_promises(self, device: Device, slot: Int) -> Bool {
+  of_a = if @saved(:a) == slot { @a.promised } else { 0 }
+  of_b = if @saved(:b) == slot { @b.promised } else { 0 }
+  device_vote(device, slot) is none and device_promise(device, slot) == max(of_a, of_b)
 }
 
 pub spec fn World.after_device(self, from: Side, device: Device, note: Note) -> World {

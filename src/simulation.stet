@@ -37,9 +37,8 @@ fn Simulation.new(seed: u64) -> Simulation {
 // order to replace one.
 pub spec fn is_harmless(step: Step) -> Bool {
   match step {
-    :crash(node) => node is not :server(_)
+    :crash(node) | :replace(node) => node is not :server(_)
     :cut(one, other) => one is not :server(_) or other is not :server(_)
-    :replace(_) => false
     :loss(percent) => percent == 0
     :delay(ticks) => ticks < 20
     :log(_) | :restart(_) | :heal(_, _) | :duplicates(_) | :wait(_) | :settle => true
@@ -135,14 +134,18 @@ pub fn Simulation.is_up(self, node: Node) -> Bool { not @down.has(node) and @pau
 
 // The script has crashed this machine, and in that later cluster it hasn't been replaced.
 spec fn Simulation.stays_down(self, node: Node, later: Cluster) -> Bool {
-  @down.has(node)
-    and if node is :server(side) { later.generation(side) == @cluster.generation(side) }
+  @down.has(node) and match node {
+    :server(side) => later.generation(side) == @cluster.generation(side)
+    :device => later.device_generation == @cluster.device_generation
+    :desk => true
+  }
 }
 
 // Only a swap has changed what the script had crashed.
 spec fn Simulation.keeps_crashes_of(self, before: Simulation) -> Bool {
   @cluster.generation(:a) >= before.cluster.generation(:a)
     and @cluster.generation(:b) >= before.cluster.generation(:b)
+    and @cluster.device_generation >= before.cluster.device_generation
     and every node: Node { @down.has(node) == before.stays_down(node, @cluster) }
 }
 
@@ -193,12 +196,16 @@ fn Simulation.tick(edit self) {
 fn Simulation.advance_orders(edit self) {
   claim if (old @orders).waiting.is_empty() { identical(self, old self) }
   claim @keeps_crashes_of(old self)
+  claim if old @is_quiet() { @is_quiet() and @keeps_heartbeats_of(old self) }
 
   if @orders.waiting.is_empty() { return }
 
   // The timeline shows a change of membership before what an order does about it.
   @journal.watch_log(@now, @cluster)
   for node in copy @orders.waiting {
+    invariant @keeps_crashes_of(old self)
+    invariant if old @is_quiet() { @is_quiet() and @keeps_heartbeats_of(old self) }
+
     match node {
       :server(side) => @advance_order(side)
       :device => @advance_device_order()
@@ -208,12 +215,24 @@ fn Simulation.advance_orders(edit self) {
 }
 
 fn Simulation.advance_device_order(edit self) {
+  claim @keeps_crashes_of(old self)
+  claim if old @is_quiet() { @is_quiet() and @keeps_heartbeats_of(old self) }
+
+  // The order swaps the device just when no member lacks what it voted for. The new one runs.
+  claim if old @cluster.has_saved_votes() {
+    @cluster.device_generation == old @cluster.device_generation + 1
+      and @is_up(:device)
+      and not @orders.waiting.has(:device)
+  } else {
+    identical(self, old self)
+  }
+
   if not @cluster.can_spare_device() { return }
 
   @cluster.replace_device()
+  @journal.note_new_device(@now)
   @power_on(:device)
   @orders.mark_swapped(:device)
-  @journal.note_new_device(@now)
 }
 
 fn Simulation.advance_order(edit self, side: Side) {

@@ -4,7 +4,7 @@ part of simulation
 
 // Nothing that can keep the servers apart has happened.
 spec fn Simulation.is_fair(self) -> Bool {
-  @orders.waiting.is_empty()
+  (every node in @orders.waiting { node is not :server(_) })
     and @paused is none
     and not @down.has(:server(:a))
     and not @down.has(:server(:b))
@@ -16,6 +16,15 @@ spec fn Simulation.is_fair(self) -> Bool {
 
 spec fn Simulation.is_quiet(self) -> Bool {
   @is_fair() and @cluster.leaves_device_alone() and @journal.device_messages == 0
+}
+
+// Neither server has changed, and the same messages are on their way.
+spec fn Simulation.keeps_heartbeats_of(self, before: Simulation) -> Bool {
+  identical(@network, before.network)
+    and identical(@cluster.a, before.cluster.a)
+    and identical(@cluster.b, before.cluster.b)
+    and identical(@cluster.wire, before.cluster.wire)
+    and @cluster.sent_count == before.cluster.sent_count
 }
 
 // A message from its peer will reach this server by that tick.

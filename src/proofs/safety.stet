@@ -88,6 +88,12 @@ pub proof fn swapping(world: World, side: Side, blank: Disk, other: Disk) {
   claim world.after_swap(side, blank, other).is_sound()
 }
 
+pub proof fn swapping_device(world: World, device: Device) {
+  require world.is_sound(), world.may_swap_in(device)
+  claim world.leads_to(World { ..world, device })
+  claim World { ..world, device }.is_sound()
+}
+
 pub proof fn device_move(world: World, from: Side, released: Size, note: Note, device: Device) {
   require world.is_sound(), world.bears_out(:to_device(from, released, note))
   require moves.is_device_move(world.device, device, released, note)
