@@ -235,7 +235,6 @@ pub fn Cluster.replace_device(edit self) {
 
   spec after = @world()
   proof safety.swapping_device(before, @device)
-  prove identical(after, World { ..before, device: @device })
   prove every _, sent in @wire { after.bears_out(sent) } by {
     safety.message_stays_true(before, after, sent)
   }

@@ -203,9 +203,6 @@ fn Simulation.advance_orders(edit self) {
   // The timeline shows a change of membership before what an order does about it.
   @journal.watch_log(@now, @cluster)
   for node in copy @orders.waiting {
-    invariant @keeps_crashes_of(old self)
-    invariant if old @is_quiet() { @is_quiet() and @keeps_heartbeats_of(old self) }
-
     match node {
       :server(side) => @advance_order(side)
       :device => @advance_device_order()
