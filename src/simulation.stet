@@ -324,6 +324,11 @@ fn Simulation.take_arrivals(edit self) {
 
     if @can_arrive(@cluster.wire[arrival.id]) { @deliver(arrival.id) }
     if arrival.is_last { @cluster.discard(arrival.id) }
+
+    // Taken one at a time, these spare the prover a long search.
+    prove if old @is_calm(old @now - 1) { @is_quiet() }
+    prove if old @is_calm(old @now - 1) { @is_in_touch(:a, @now - 1) }
+    prove if old @is_calm(old @now - 1) { @is_in_touch(:b, @now - 1) }
   }
 }
 
