@@ -62,8 +62,7 @@ orders too. The report's Replacements section shows each order as `waiting`, `co
 `waiting` to `done`, with no slot and no message. The new device runs, even if the old one was stopped.
 
 The swap is in the next tick, unless the device holds a vote that a member hasn't saved. Then it waits
-until that server has saved the slot or is voted out. If the device has stopped, that takes a
-`restart`, of the device or of any server that's down.
+until that server has saved the slot or is voted out, even if the device has stopped.
 
 The report's counts and peaks cover all of the run's devices, and the rest is about the present one.
 
@@ -89,8 +88,9 @@ device gave.
 
 ## What's proved
 These hold for any order of events, with messages lost, repeated or late, and any crashes and
-swaps. The model is that a machine saves its disk whole before it sends, loses that disk only in a
-swap, and gets no forged message. The other server learns of a swap as it happens.
+swaps, of a server or the device. The model is that a machine saves its disk whole before it sends,
+loses that disk only in a swap, and gets no forged message. The other server learns of a server's swap
+as it happens, and a new device is told where both servers stand as it starts.
 
 - The servers and the device never disagree about a slot. A committed slot never changes, and some
   machine always holds it.
@@ -99,10 +99,13 @@ swap, and gets no forged message. The other server learns of a swap as it happen
 - A server sends the device no entry, and no request for a vote, unless 20 of its ticks have passed
   since it last heard from its peer or started. What it has sent may arrive after the peer is back,
   and a message from a machine that has been replaced doesn't count as hearing the peer.
-- The device forgets a vote only after every server in the committed membership has saved that slot.
+- The device forgets a vote, or is destroyed with it, only after every server in the committed
+  membership has saved that slot.
+- Swapping the device changes no server and no slot, and sends nothing. The new one holds no vote, has
+  room for the next slot, and starts out willing to vote there for the servers' latest ballot.
 - A server rejoins or takes the lead only if it holds all that was committed until then. While it's
   out, only the other server adds to the log.
-- A disk is destroyed only when its server is out and the other holds the whole committed log. The new
+- A server's disk is destroyed only when it's out and the other holds the whole committed log. The new
   machine starts with none of it, and it too is let in only once it holds all of it itself.
 - Until a new machine holds the slot that lets it in, it casts no vote, asks for none and commits
   nothing. It only copies, and sends heartbeats and receipts.
@@ -112,18 +115,20 @@ swap, and gets no forged message. The other server learns of a swap as it happen
 These hold for the simulation that runs a script, with any seed.
 
 - A script never wakes the device if it crashes and replaces neither server, doesn't cut the link
-  between them, sets no loss and keeps the delay below 20. It may repeat messages, crash the device,
-  cut the device's links and restart any machine.
+  between them, sets no loss and keeps the delay below 20. It may repeat messages, crash or replace
+  the device, cut the device's links and restart any machine.
 - A step starts or ends just the failure that it names, except that a swap ends the old machine's
   crash. No message is delivered while its recipient is stopped or its link is cut, in either
   direction. One that's sent during a failure still arrives if the failure has ended by then.
 - A server that the script restarts keeps its disk, and remembers nothing else.
 - An order stops a server only while the other holds the whole committed log, and swaps it only while
   the other is running. Whenever it looks, it starts the member that it stopped if the other server is
-  out, that server or the device has crashed, or their link is cut. That it looks in every tick is
-  only tested.
+  out, that server or the device has crashed, or their link is cut. Even once its server is voted out,
+  it doesn't leave it stopped while the other runs and can't reach the device.
+- Whenever the device's order looks, it makes the swap if every member has saved what the device holds
+  votes for, and otherwise does nothing. The new device is running.
 - The storage figures that are kept for the report are the device's own, and the peak is never less
-  than the device held at any moment. Printing them is only tested.
+  than any of the run's devices held at any moment. Printing them is only tested.
 
 The proofs are about runs that finish. They don't show that the program never panics or hangs.
 
@@ -132,8 +137,9 @@ The proofs are about runs that finish. They don't show that the program never pa
   device is emptied and goes back to sleep, and everything recovers once all is mended. The tests use
   hand-made failures, every mix of stopped machines and cut links, random scripts and an adversary
   that orders every event.
-- That every order finishes once all is mended, which order goes first, which are ignored, and that a
-  server that an order starts again remembers only its disk.
+- That every order looks in every tick and finishes once all is mended, which order goes first, which
+  are ignored, and that a server that an order starts again remembers only its disk.
+- That a failed server does get voted out with a new device's help.
 - That a lone server lets its peer back in only after hearing from it.
 - That the network loses, repeats and delays messages as much as the script says, and that a stopped
   server does nothing.
