@@ -75,9 +75,9 @@
 - An order stops a running member only if the other server is a running member with the whole
   committed log, the device is running, and the other server's link to the device isn't cut. The link
   between the servers doesn't matter, and nor does loss.
-- A stopped machine that has been voted out is started again if the other server is running but hasn't
-  saved that, and the device is stopped or their link is cut. That's so even if the device's answer is
-  still on its way. It isn't stopped a second time.
+- Once the machine that an order stopped is voted out, it's started again if the other server is
+  running but hasn't saved that, and the device is stopped or their link is cut. That's so even if the
+  device's answer is still on its way. It isn't stopped a second time.
 - A `restart` of a machine that an order has stopped starts it, and the order stops it again when
   the log can spare it. A power cycle of another machine takes no time, so it starts nothing.
 - The swap is done on the spot, whatever links are cut. The other server saves that its peer is a new
