@@ -87,61 +87,67 @@ device gave.
 - src/moves.stet, src/safety.stet, src/storage.stet and src/proofs/ are the proof.
 
 ## What's proved
-These hold for any order of events, with messages lost, repeated or late, and any crashes and
-swaps, of a server or the device. The model is that a machine saves its disk whole before it sends,
-loses that disk only in a swap, and gets no forged message. The other server learns of a server's swap
-as it happens, and a new device is told where both servers stand as it starts.
+The proofs are about runs that finish. They don't show that anything gets done, or that the program
+never panics or hangs. They assume that:
+
+- A machine saves its disk whole before it sends, and gets no forged message.
+- A disk is lost only in a swap, and a swap waits for the conditions below.
+- When a server is swapped, the other is told at once, even if their link is cut.
+- A new device is set up from both servers' disks, even if they're stopped or cut off. Nothing is
+  proved of a spare that's simply plugged in blank.
+
+These hold for any order of events, with any crashes, and with messages lost, repeated or late.
 
 - The servers and the device never disagree about a slot. A committed slot never changes, and some
-  machine always holds it.
+  machine always holds it, though that machine may be stopped.
 - The log has the desk's entries in order, with none skipped or repeated, and it has each one that
   the desk was told it has.
 - A server sends the device no entry, and no request for a vote, unless 20 of its ticks have passed
   since it last heard from its peer or started. What it has sent may arrive after the peer is back,
   and a message from a machine that has been replaced doesn't count as hearing the peer.
-- The device forgets a vote, or is destroyed with it, only after every server in the committed
-  membership has saved that slot.
-- Swapping the device changes no server and no slot, and sends nothing. The new one holds no vote, has
-  room for the next slot, and starts out willing to vote there for the servers' latest ballot.
+- The device forgets a vote, or is destroyed with it, only after every member has saved that slot.
+- Swapping the device changes no server and no slot, and sends nothing. The new one holds no vote, and
+  starts out able to vote in the next slot.
 - A server rejoins or takes the lead only if it holds all that was committed until then. While it's
   out, only the other server adds to the log.
 - A server's disk is destroyed only when it's out and the other holds the whole committed log. The new
-  machine starts with none of it, and it too is let in only once it holds all of it itself.
+  machine starts with an empty log, and is let in only once it has copied all of it.
 - Until a new machine holds the slot that lets it in, it casts no vote, asks for none and commits
-  nothing. It only copies, and sends heartbeats and receipts.
+  nothing.
 - The device holds at most two votes, with at most four entries between them. An entry can be any
   length, so that doesn't limit its bytes.
 
 These hold for the simulation that runs a script, with any seed.
 
-- A script never wakes the device if it crashes and replaces neither server, doesn't cut the link
-  between them, sets no loss and keeps the delay below 20. It may repeat messages, crash or replace
-  the device, cut the device's links and restart any machine.
+- The device gets no message if neither server is crashed or replaced, the link between them is never
+  cut, there's no loss and the delay stays below 20. The script may still repeat messages, crash or
+  replace the device, cut the device's links and restart any machine.
 - A step starts or ends just the failure that it names, except that a swap ends the old machine's
   crash. No message is delivered while its recipient is stopped or its link is cut, in either
-  direction. One that's sent during a failure still arrives if the failure has ended by then.
+  direction.
 - A server that the script restarts keeps its disk, and remembers nothing else.
 - An order stops a server only while the other holds the whole committed log, and swaps it only while
-  the other is running. Whenever it looks, it starts the member that it stopped if the other server is
+  the other is running.
+- Each time a server's order is checked, it starts the member that it stopped if the other server is
   out, that server or the device has crashed, or their link is cut. Even once its server is voted out,
-  it doesn't leave it stopped while the other runs and can't reach the device.
-- Whenever the device's order looks, it makes the swap if every member has saved what the device holds
-  votes for, and otherwise does nothing. The new device is running.
-- The storage figures that are kept for the report are the device's own, and the peak is never less
-  than any of the run's devices held at any moment. Printing them is only tested.
-
-The proofs are about runs that finish. They don't show that the program never panics or hangs.
+  it doesn't leave it stopped while the other runs and can't reach the device. A machine that the
+  script has crashed stays down until it's restarted or swapped.
+- Each time the device's order is checked, it makes the swap if every member has saved the slots that
+  the device holds votes in, and otherwise does nothing. The new device is running.
+- The figures for "storage now" are just what the device holds, and those for "peak storage" are never
+  less than any of the run's devices held at any moment.
 
 ## What's only tested
 - That anything gets done: the log keeps going after one failure, a returning server rejoins, the
   device is emptied and goes back to sleep, and everything recovers once all is mended. The tests use
   hand-made failures, every mix of stopped machines and cut links, random scripts and an adversary
   that orders every event.
-- That every order looks in every tick and finishes once all is mended, which order goes first, which
-  are ignored, and that a server that an order starts again remembers only its disk.
+- That every order is checked in every tick and finishes once all is mended, which order goes first,
+  which are ignored, and that a server that an order starts again remembers only its disk.
 - That a failed server does get voted out with a new device's help.
 - That a lone server lets its peer back in only after hearing from it.
-- That the network loses, repeats and delays messages as much as the script says, and that a stopped
-  server does nothing.
-- When `settle` stops, the script reader, random scripts, the exit codes and the report, including
-  its timeline and its count of the device's messages.
+- That the network loses, repeats and delays messages as much as the script says, that the rest arrive
+  if their recipient is running and their link is whole by then, and that a stopped server does
+  nothing.
+- When `settle` stops, the script reader, random scripts, the exit codes and printing the report,
+  including its timeline, its count of the device's messages, and that the peak isn't too high.
