@@ -1,5 +1,54 @@
 # Reviews
 
+## 2027-01-07, at 89d3d8c: one bug
+A second look, at what the review below didn't try. Scripts here have `;` between their steps. Give
+each step a line of its own.
+
+### The bug: a younger server's order overtakes an older one
+- **Input:** `crash device; replace A; replace device; replace B`, given to `run`.
+- **The right answer:** A is replaced first, and then B, so the run ends with `A and B, led by A`. Once
+  the new device is in, either server could be stopped, and A's order is the older. NOTES.md says
+  "Whenever orders go ahead, the older goes first, whichever machines they're for", and the ticket for
+  servers (a8cfc8e) says "If both servers could be stopped, the older order goes first."
+- **What it did:** at tick 1 the timeline has `the device is replaced`, and then
+  `B is stopped to be replaced`. A isn't stopped until tick 40. The memberships have `A alone` before
+  `B alone`, and the run ends `led by B`. So the rehearsal takes the servers down in the wrong order,
+  and ends with the wrong leader. No entry is lost.
+
+It's the same with A and B exchanged, and with `wait 100` after the older order. It also happens once
+the older order has begun: `replace A; wait 5; crash device; replace device; replace B` starts A again
+and then stops B. The order is right if the device's order is the first or the last of the three, or
+if the device is running.
+
+### What I tried
+- Every arrangement of the three orders, with the device running and stopped.
+- "Report exactly as before": 40,000 random scripts, each against the build from before one of the last
+  two tickets. 75 differ, and each first differs where a voted-out server is started again, as the
+  ticket asks.
+- 40,000 random scripts in which one machine or link is left broken for good. The log kept going,
+  unless a lone server had died, or the survivor didn't know that it was a member (the third question
+  of the review below).
+- 40,000 timelines, replayed by a separate checker. The peak and present storage were exact, the roles
+  and `up` or `down` matched the events, and no stop or swap came when it shouldn't.
+- 2,000 scripts from `random`. All recovered, and without their orders they're just as they were.
+- Losses from 30% to 80%, and lowering the delay while messages are on their way.
+- Sizes: a million entries take 2 s, and 10,000 server swaps in one run take 10 s. Copying 10,000
+  entries of 1 KB to a new server at `delay 10000` takes 2 s and 1.4 GB, against 62 MB at `delay 3`.
+
+### For the owner to decide
+These follow NOTES.md or a ticket, so they aren't counted as bugs.
+
+1. **Should `settle` wait for messages that were sent before the delay was lowered?**
+   `delay 2000; wait 2000; delay 3; replace B; log pump` has every failure mended, yet it gives up after
+   1,060 ticks, with B stopped, `B: waiting` and `pump` unlogged. Both finish if you add `wait 2000`,
+   or if you leave out `delay 3`, so mending the network makes the report worse. The limit is the one
+   in NOTES.md, but the report looks like a breach of rule 9, and `--brief` doesn't say that `settle`
+   gave up. It starts at a delay of about 1,100, and a plain `crash B` shows it too.
+2. **Should a new server that dies while it's copying be replaceable?**
+   `replace B; wait 32; crash B; wait 100; replace B` leaves `B: copying` and A alone, however long you
+   wait. The second order is ignored, as the ticket says, and the first can finish only if the dead
+   machine is restarted. So a spare that fails on its first day can't be swapped for another.
+
 ## 2027-01-07, at c00bca5: no bug found
 Scripts here have `;` between their steps. Give each step a line of its own.
 
