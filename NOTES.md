@@ -1,12 +1,7 @@
 # Notes
 
 ## Open questions about the spec
-- **May a device be destroyed with a vote that a remaining server hasn't saved?** The ticket swaps it
-  "as early as it can", and this is read as: as early as rules 1 and 4 allow. So the order waits for
-  that server, even if the device has stopped and the other server has the slot. If both the device
-  and that server are dead for good, the order and the log wait for good.
-  `delay 1; crash B; log pump; wait 27; crash device; replace device` shows it, with a line for each
-  step. Going ahead would leave the entry on one disk.
+None.
 
 ## Rules that must always hold
 1. The servers never disagree about the log, and what's committed is never changed or lost, whenever
@@ -14,7 +9,7 @@
 2. Each entry is logged once, in the order that it was written.
 3. The device is sent no entries while both servers are responsive.
 4. The device forgets a vote, or is destroyed with it, only after the remaining servers have saved
-   the outcome.
+   the outcome. That's so even if it has stopped, and the log waits for good.
 5. A removed server can't rejoin or lead until it holds the whole committed log.
 6. The device's storage stays tiny: two votes and four entries at most, however long the log or the
    outage.
@@ -97,7 +92,8 @@
   a vote in. It doesn't matter which machines are running, or which links are cut.
 - The new device gets nothing from the old one. It's told on the spot how many slots every remaining
   server has saved, and the highest ballot that a server has promised in each later slot, from the
-  servers' disks, even if they're stopped. It never votes in those saved slots, or for a lower ballot.
+  servers' disks, even if they're stopped or cut off. It never votes in those saved slots, or for a
+  lower ballot.
 - The servers aren't told. What was sent to the old device may reach the new one, and what the old one
   said still counts.
 - The timeline shows no `forgets` line for a vote that's destroyed with the old device.
