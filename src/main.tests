@@ -686,3 +686,64 @@ test "the device's counts and peaks cover the one that was replaced" with scenar
 
     """)
 }
+
+test "the older server's order goes first, though the device's lies between them" with scenarios {
+  input = """
+    crash device
+    replace A
+    replace device
+    replace B
+    """
+
+  expect_report("run --brief", input, """
+    Log: 0 committed, 0 waiting
+
+    Memberships
+      from slot 0: A and B, led by A
+      from slot 1: B alone
+      from slot 2: A and B, led by B
+      from slot 3: A alone
+      from slot 4: A and B, led by A
+
+    Servers
+      A: up, leader, holds 4 of 4 slots
+      B: up, follower, holds 4 of 4 slots
+
+    Replacements
+      A: done
+      device: done
+      B: done
+
+    """)
+}
+
+test "an order that has started its server again still goes before a younger one" with scenarios {
+  input = """
+    replace B
+    wait 5
+    crash device
+    replace device
+    replace A
+    """
+
+  expect_report("run --brief", input, """
+    Log: 0 committed, 0 waiting
+
+    Memberships
+      from slot 0: A and B, led by A
+      from slot 1: A alone
+      from slot 2: A and B, led by A
+      from slot 3: B alone
+      from slot 4: A and B, led by B
+
+    Servers
+      A: up, follower, holds 4 of 4 slots
+      B: up, leader, holds 4 of 4 slots
+
+    Replacements
+      B: done
+      device: done
+      A: done
+
+    """)
+}
