@@ -21,6 +21,13 @@ pub fn Orders.give(edit self, node: Node, cluster: Cluster) {
 
 pub fn Orders.mark_swapped(edit self, node: Node) { @waiting.retain(each => each != node) }
 
+// Says whether both servers have an order waiting, and the first one's is the older.
+pub fn Orders.is_ahead(self, first: Side, second: Side) -> Bool {
+  @waiting.find(:server(first)) is some(one)
+    and @waiting.find(:server(second)) is some(other)
+    and one < other
+}
+
 pub fn Orders.are_done(self, cluster: Cluster) -> Bool {
   @waiting.is_empty() and Side.all.all(side => @latest_stage(:server(side), cluster) is :done)
 }

@@ -198,6 +198,11 @@ fn Simulation.advance_orders(edit self) {
   claim @keeps_crashes_of(old self)
   claim if old @is_quiet() { @is_quiet() and @keeps_heartbeats_of(old self) }
 
+  // No server is stopped while an older order could have stopped the other one.
+  claim if @paused is some(:server(side)) and @paused != old @paused {
+    not (@orders.is_ahead(side.other(), side) and @could_spare(side.other()))
+  }
+
   if @orders.waiting.is_empty() { return }
 
   // The timeline shows a change of membership before what an order does about it.
@@ -209,6 +214,14 @@ fn Simulation.advance_orders(edit self) {
       :desk => panic("no script can name the desk")
     }
   }
+}
+
+// The log could spare this server, if no order had stopped the other.
+spec fn Simulation.could_spare(self, side: Side) -> Bool {
+  @cluster.membership() is :both(_)
+    and not (@down.has(:server(:a)) or @down.has(:server(:b)) or @down.has(:device))
+    and not @cuts.has((:server(side.other()), :device))
+    and @cluster.server(side.other()).disk.log == @cluster.committed
 }
 
 fn Simulation.advance_device_order(edit self) {

@@ -795,3 +795,25 @@ test "a server's order finishes whenever the device dies and is replaced" (seed:
     expect simulation.logged() == ["pump", "valve"] and simulation.is_at_rest()
   }
 }
+
+test "the servers are replaced in the order given, whatever happens to the device" (seed: u64) {
+  var rng = random.new(seed), steps = List<Step>()
+  for _ in 0..60 {
+    choices: List<Step> = [
+      :replace(a),
+      :replace(b),
+      :replace(:device),
+      :crash(:device),
+      :wait(u32(rng.below(80))),
+    ]
+
+    steps.push(choices[rng.below(choices.size)])
+  }
+
+  simulation = Simulation.play(seed, steps + [:restart(:device)])
+  swapped: List<Node> = simulation.order_events().filter_map(event => {
+    if event is :replaced(side) { :server(side) } else { none }
+  })
+
+  expect swapped == simulation.orders.given.filter(node => node is :server(_))
+}
