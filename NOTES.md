@@ -21,6 +21,8 @@ None.
 9. Once every failure is mended, every order finishes, the device's too, every entry is committed and
    the device is empty.
 10. A new device can help to vote out a failed server, as the old one could.
+11. An order never stops its server at a moment when an older order could stop its own, whatever
+    orders lie between them.
 
 ## Other rules
 - A peer is "responsive" if it was heard from in the last 20 ticks. So a cut link, heavy loss or a
@@ -97,6 +99,7 @@ None.
 - The servers aren't told. What was sent to the old device may reach the new one, and what the old one
   said still counts.
 - The timeline shows no `forgets` line for a vote that's destroyed with the old device.
-- Whenever orders go ahead, the older goes first, whichever machines they're for. Swapping a running
-  device takes no time, so it starts no server again.
+- Whenever orders go ahead, the older goes first, whichever machines they're for. If the swap lets both
+  servers be stopped, the older of their orders takes the younger's turn. Swapping a running device
+  takes no time, so it starts no server again.
 - For `settle`, the swap doesn't count as getting further.

@@ -49,6 +49,7 @@ An order goes ahead as time passes, and another for the same server is ignored u
 1. **Stop.** A running member is stopped once the log can spare it. If the other server and the
    device can then no longer vote it out, it's started again, unless the script has crashed it. The
    same goes if it's voted out, but the other is running, hasn't saved that and can't reach the device.
+   When both servers could be stopped, the older order goes first.
 2. **Swap.** Once the other server is running and has saved that it's the only member, the old disk
    is destroyed and a new machine starts. Cut links stay cut, and old messages may still arrive.
 3. **Copy.** The new machine copies the log and rejoins. The order is done when it holds the slot that
@@ -128,6 +129,8 @@ These hold for the simulation that runs a script, with any seed.
 - A server that the script restarts keeps its disk, and remembers nothing else.
 - An order stops a server only while the other holds the whole committed log, and swaps it only while
   the other is running.
+- An order never stops its server while an older order could stop the other. Telling which order is
+  the older is only tested.
 - Each time a server's order is checked, it starts the member that it stopped if the other server is
   out, that server or the device has crashed, or their link is cut. Even once its server is voted out,
   it doesn't leave it stopped while the other runs and can't reach the device. A machine that the
@@ -142,8 +145,8 @@ These hold for the simulation that runs a script, with any seed.
   device is emptied and goes back to sleep, and everything recovers once all is mended. The tests use
   hand-made failures, every mix of stopped machines and cut links, random scripts and an adversary
   that orders every event.
-- That every order is checked in every tick and finishes once all is mended, which order goes first,
-  which are ignored, and that a server that an order starts again remembers only its disk.
+- That every order is checked in every tick and finishes once all is mended, which orders are
+  ignored, and that a server that an order starts again remembers only its disk.
 - That a failed server does get voted out with a new device's help.
 - That a lone server lets its peer back in only after hearing from it.
 - That the network loses, repeats and delays messages as much as the script says, that the rest arrive

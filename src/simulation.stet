@@ -197,22 +197,34 @@ fn Simulation.advance_orders(edit self) {
   claim if (old @orders).waiting.is_empty() { identical(self, old self) }
   claim @keeps_crashes_of(old self)
   claim if old @is_quiet() { @is_quiet() and @keeps_heartbeats_of(old self) }
-
-  // No server is stopped while an older order could have stopped the other one.
-  claim if @paused is some(:server(side)) and @paused != old @paused {
-    not (@orders.is_ahead(side.other(), side) and @could_spare(side.other()))
-  }
+  claim @respects_age_since(old self)
 
   if @orders.waiting.is_empty() { return }
 
   // The timeline shows a change of membership before what an order does about it.
   @journal.watch_log(@now, @cluster)
   for node in copy @orders.waiting {
+    invariant @respects_age_since(old self)
+    invariant @paused is none or @paused == old @paused or not @down.has(:device)
+
     match node {
-      :server(side) => @advance_order(side)
+      :server(side) => @advance_order(if @must_give_way(side) { side.other() } else { side })
       :device => @advance_device_order()
       :desk => panic("no script can name the desk")
     }
+  }
+}
+
+// Says whether an older order could stop its server too. That one has had its turn, but the device
+// may have been swapped since.
+fn Simulation.must_give_way(self, side: Side) -> Bool {
+  @should_stop(side) and @should_stop(side.other()) and @orders.is_ahead(side.other(), side)
+}
+
+// No server has been stopped while an older order could have stopped the other one.
+spec fn Simulation.respects_age_since(self, before: Simulation) -> Bool {
+  if @paused is some(:server(side)) and @paused != before.paused {
+    not (@orders.is_ahead(side.other(), side) and @could_spare(side.other()))
   }
 }
 

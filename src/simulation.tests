@@ -817,3 +817,13 @@ test "the servers are replaced in the order given, whatever happens to the devic
 
   expect swapped == simulation.orders.given.filter(node => node is :server(_))
 }
+
+test "when a new device lets both servers be stopped, the older order takes the next turn" {
+  side = each(Side.all)
+  older: List<Step> = [:crash(:device), :replace(:server(side)), :replace(:device)]
+  var (alone, both) = (after(1, older), after(1, older + [:replace(:server(side.other()))]))
+  alone.advance_orders()
+  both.advance_orders()
+  expect alone.order_events() == [:device_replaced]
+  expect both.order_events() == [:device_replaced, :stopped(side)]
+}
