@@ -747,3 +747,103 @@ test "an order that has started its server again still goes before a younger one
 
     """)
 }
+
+test "a new machine that dies while it's copying is replaced in its turn" with scenarios {
+  input = """
+    replace B
+    wait 32
+    crash B
+    wait 100
+    replace B
+    settle
+    log Pump 2: seal replaced
+    """
+
+  expect_report("run --brief", input, """
+    Log: 1 committed, 0 waiting
+      1. [slot 2] Pump 2: seal replaced
+
+    Memberships
+      from slot 0: A and B, led by A
+      from slot 1: A alone
+      from slot 2: A and B, led by A
+
+    Servers
+      A: up, leader, holds 3 of 3 slots
+      B: up, follower, holds 3 of 3 slots
+
+    Replacements
+      B: failed
+      B: done
+
+    """)
+}
+
+test "only the first order after a new machine's crash is taken, and a restart keeps it"
+    with scenarios {
+  input = """
+    log Pump 2: seal replaced
+    settle
+    crash B
+    settle
+    cut A B
+    replace B
+    wait 10
+    crash B
+    replace B
+    replace B
+    restart B
+    """
+
+  expect_report("run --brief", input, """
+    Log: 1 committed, 0 waiting
+      1. [slot 0] Pump 2: seal replaced
+
+    Memberships
+      from slot 0: A and B, led by A
+      from slot 2: A alone
+
+    Servers
+      A: up, leader, holds 2 of 2 slots
+      B: up, removed, holds 0 of 2 slots
+
+    Replacements
+      B: failed
+      B: copying
+
+    """)
+}
+
+test "an order is still ignored once the crashed new machine has been restarted" with scenarios {
+  input = """
+    log Pump 2: seal replaced
+    settle
+    crash B
+    settle
+    cut A B
+    replace B
+    wait 10
+    crash B
+    restart B
+    replace B
+    heal A B
+    """
+
+  expect_report("run --brief", input, """
+    Log: 1 committed, 0 waiting
+      1. [slot 0] Pump 2: seal replaced
+
+    Memberships
+      from slot 0: A and B, led by A
+      from slot 2: A alone
+      from slot 3: A and B, led by A
+
+    Servers
+      A: up, leader, holds 3 of 3 slots
+      B: up, follower, holds 3 of 3 slots
+
+    Replacements
+      B: done
+
+    """)
+}
