@@ -671,6 +671,29 @@ test "orders that meet a flickering failure all finish, and then nothing changes
   expect not simulation.journal.events.any(((_, event)) => event is :stalled)
 }
 
+test "a crashed server can be replaced at any moment, however many spares fail" (seed: u64) {
+  var rng = random.new(seed), simulation = Simulation.new(seed)
+  node = each(a, b)
+  for round in 0..10 {
+    for _ in 0..rng.between(1, 6) {
+      for _ in 0..rng.below(100) { simulation.apply(:log("pump {round}")) }
+      simulation.apply(:wait(u32(rng.below(50))))
+      for step in [Step.crash(node), :wait(u32(rng.below(30))), :replace(node)] {
+        simulation.apply(step)
+      }
+
+      if rng.below(4) == 0 { simulation.apply(:restart(node)) }
+    }
+
+    simulation.apply(:settle)
+    expect simulation.cluster.membership() is :both(_) and simulation.is_at_rest()
+    for server in [simulation.cluster.a, simulation.cluster.b] {
+      held: List<Text> = server.disk.log.flat_map(decree => decree.batch.entries)
+      expect held == simulation.cluster.desk.entries
+    }
+  }
+}
+
 // The rest are about replacing the device.
 
 test "the device is swapped in the next tick, whichever machines and links have failed" {
