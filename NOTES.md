@@ -5,7 +5,7 @@ None.
 
 ## Rules that must always hold
 1. The servers never disagree about the log, and what's committed is never changed or lost, whenever
-   a replacement is ordered.
+   a replacement is ordered, and however many spares fail.
 2. Each entry is logged once, in the order that it was written.
 3. The device is sent no entries while both servers are responsive.
 4. The device forgets a vote, or is destroyed with it, only after the remaining servers have saved
@@ -18,8 +18,8 @@ None.
 8. A new machine is let in only once it holds the whole committed log itself, whatever the old one
    held or said. Until it holds the slot that lets it in, it casts no vote, asks for none and decides
    nothing.
-9. Once every failure is mended, every order finishes, the device's too, every entry is committed and
-   the device is empty.
+9. Once every failure is mended, every order that hasn't failed is done, the device's too, every entry
+   is committed and the device is empty.
 10. A new device can help to vote out a failed server, as the old one could.
 11. An order never stops its server at a moment when an older order could stop its own, whatever
     orders lie between them.
@@ -84,6 +84,7 @@ None.
   only member.
 - An order is done once the new machine holds the slot that lets it in, even if it has been voted out
   again by then.
+- A new machine's crash doesn't fail its order. Only the next order for that server does.
 - For `settle`, each slot that a new machine copies counts as getting further, even if it has no
   entry. The swap itself doesn't.
 - An order that's ignored still shows in the timeline.

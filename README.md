@@ -44,7 +44,7 @@ A script has one step on each line. A line that begins with `#` is a comment. Th
 | `settle` | Waits until there's nothing left to do, or gives up if nothing moves |
 
 ## Replacing a server
-An order goes ahead as time passes, and another for the same server is ignored until it's done.
+An order goes ahead as time passes, in three stages.
 
 1. **Stop.** A running member is stopped once the log can spare it. If the other server and the
    device can then no longer vote it out, it's started again, unless the script has crashed it. The
@@ -56,7 +56,12 @@ An order goes ahead as time passes, and another for the same server is ignored u
    lets it in.
 
 `crash` and `restart` act on whichever machine is there, and cancel no order. `settle` waits for
-orders too. The report's Replacements section shows each order as `waiting`, `copying` or `done`.
+orders too. The report's Replacements section shows each order as `waiting`, `copying`, `done` or
+`failed`.
+
+Another order for the same server is ignored until the first is done, unless the first is `copying` and
+the script has crashed the new machine and not restarted it. Then the first has `failed`, whatever that
+machine does later, and `settle` doesn't wait for it. The new order is like any other.
 
 ## Replacing the device
 `replace device` is an order too. Nobody is voted out and nothing is copied, so it goes straight from
@@ -145,8 +150,8 @@ These hold for the simulation that runs a script, with any seed.
   device is emptied and goes back to sleep, and everything recovers once all is mended. The tests use
   hand-made failures, every mix of stopped machines and cut links, random scripts and an adversary
   that orders every event.
-- That every order is checked in every tick and finishes once all is mended, which orders are
-  ignored, and that a server that an order starts again remembers only its disk.
+- That every order is checked in every tick and is done once all is mended unless it has failed, which
+  orders fail or are ignored, and that a server that an order starts again remembers only its disk.
 - That a failed server does get voted out with a new device's help.
 - That a lone server lets its peer back in only after hearing from it.
 - That the network loses, repeats and delays messages as much as the script says, that the rest arrive

@@ -2,19 +2,27 @@
 import ./cluster { Cluster }
 import ./protocol { Node, Side }
 
-pub type Stage = waiting | copying | done
+pub type Stage = waiting | copying | done | failed
 
 pub type Orders {
   // Both lists have the oldest first.
   pub readonly given: List<Node> = [],    // all that weren't ignored
   pub readonly waiting: List<Node> = [],  // those that haven't had their swap
+  failed: Set<Size> = Set(),              // positions in `given`
 }
 
 pub fn Orders.new() -> Orders { Orders {} }
 
-// Takes an order, unless the machine has one that's unfinished.
-pub fn Orders.give(edit self, node: Node, cluster: Cluster) {
-  if @latest_stage(node, cluster) is not :done { return }
+// Takes an order, unless the machine has one that's unfinished. But if that one's new machine has
+// crashed while it's copying, that order fails, and this one is taken.
+pub fn Orders.give(edit self, node: Node, is_crashed: Bool, cluster: Cluster) {
+  stage = @latest_stage(node, cluster)
+  if stage is :copying and is_crashed {
+    @failed.add(@given.find_last_where(each => each == node) else panic("no order brought it"))
+  } else if stage is not :done {
+    return
+  }
+
   @given.push(node)
   @waiting.push(node)
 }
@@ -34,6 +42,7 @@ pub fn Orders.are_done(self, cluster: Cluster) -> Bool {
 
 // Returns the stage of the order at this position in `given`.
 pub fn Orders.stage(self, index: Size, cluster: Cluster) -> Stage {
+  if @failed.has(index) { return :failed }
   node = @given[index]
   if @given[index + 1..].has(node) { :done } else { @latest_stage(node, cluster) }
 }

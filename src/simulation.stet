@@ -115,7 +115,7 @@ fn Simulation.apply(edit self, step: Step) {
       @power_on(node)
       if node is :server(side) { @cluster.restart(side) }
     }
-    :replace(node) => @orders.give(node, @cluster)
+    :replace(node) => @orders.give(node, @down.has(node), @cluster)
     :cut(one, other) => @cuts.extend([(one, other), (other, one)])
     :heal(one, other) => @cuts.retain(link => link != (one, other) and link != (other, one))
     :loss(percent) => @network.loss = percent
@@ -441,9 +441,9 @@ fn progress_on(disk: Disk) -> Int {
   disk.entry_count() + if disk.is_new() { disk.log.size } else { 0 }
 }
 
-// Says whether every entry is logged, every order is done, the members are just the servers that
-// the leader can reach, they hold the whole log, the device holds no vote, and nothing is under way
-// that would change that.
+// Says whether every entry is logged, every order is done or has failed, the members are just the
+// servers that the leader can reach, they hold the whole log, the device holds no vote, and nothing
+// is under way that would change that.
 fn Simulation.is_at_rest(self) -> Bool {
   membership = @cluster.membership()
   leader = membership.leader()

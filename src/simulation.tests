@@ -671,6 +671,46 @@ test "orders that meet a flickering failure all finish, and then nothing changes
   expect not simulation.journal.events.any(((_, event)) => event is :stalled)
 }
 
+// B's order is copying, and can get no further until the link is healed.
+const stuck_copying: List<Step> = [:crash(b), :settle, :cut(a, b), :replace(b), :wait(1)]
+
+test "a repeated order is taken only while the script has left the new machine crashed" {
+  choices: List<Step> = [:crash(b), :restart(b), :crash(a), :crash(:device), :wait(50)]
+  steps: List<Step> = [each(choices), each(choices), each(choices)]
+  simulation = after(1, stuck_copying + steps + [:replace(b), :replace(b)])
+  if steps.filter(step => step == :crash(b) or step == :restart(b)).last() == :crash(b) {
+    expect simulation.stages() == [(b, :failed), (b, :waiting)]
+  } else {
+    expect simulation.stages() == [(b, :copying)]
+  }
+}
+
+test "a new machine that crashes once it holds its slot has failed no order" {
+  simulation = Simulation.play(1, [:replace(b), :settle, :crash(b), :replace(b)])
+  expect simulation.stages() == [(b, :done), (b, :done)]
+}
+
+test "the order after a failed one takes its place by age" {
+  orders: List<Step> = [:replace(:device), :replace(a), :crash(b), :replace(b), :heal(a, b)]
+  simulation = Simulation.play(1, [Step.replace(b), :settle] + stuck_copying + orders)
+  expect simulation.stages() == [(b, :done), (b, :failed), (:device, :done), (a, :done), (b, :done)]
+}
+
+test "an order stays failed though its machine gets in, and the next one stops that machine" {
+  var simulation = after(1, [:delay(1), :crash(b), :settle, :replace(b)])
+  while simulation.cluster.membership() is :alone(_) { simulation.tick() }
+  for step in [Step.crash(:device), :crash(b), :replace(b), :restart(b), :log("pump"), :settle] {
+    simulation.apply(step)
+  }
+
+  expect simulation.logged() == ["pump"] and simulation.cluster.b.disk.entry_count() == 1
+  expect simulation.stages() == [(b, :failed), (b, :waiting)]
+
+  for step in [Step.restart(:device), :settle] { simulation.apply(step) }
+  expect simulation.order_events() == [:replaced(:b), :stopped(:b), :replaced(:b)]
+  expect simulation.stages() == [(b, :failed), (b, :done)] and simulation.is_at_rest()
+}
+
 test "a crashed server can be replaced at any moment, however many spares fail" (seed: u64) {
   var rng = random.new(seed), simulation = Simulation.new(seed)
   node = each(a, b)
