@@ -847,3 +847,55 @@ test "an order is still ignored once the crashed new machine has been restarted"
 
     """)
 }
+
+test "an order and an entry finish after a long delay is lowered" with scenarios {
+  input = """
+    delay 2000
+    wait 2000
+    delay 3
+    replace B
+    log Pump 2: seal replaced
+    """
+
+  expect_report("run --brief", input, """
+    Log: 1 committed, 0 waiting
+      1. [slot 0] Pump 2: seal replaced
+
+    Memberships
+      from slot 0: A and B, led by A
+      from slot 2: A alone
+      from slot 3: A and B, led by A
+
+    Servers
+      A: up, leader, holds 3 of 3 slots
+      B: up, follower, holds 3 of 3 slots
+
+    Replacements
+      B: done
+
+    """)
+}
+
+test "a crashed server is voted out after a long delay is lowered" with scenarios {
+  input = """
+    delay 2000
+    wait 2000
+    delay 3
+    crash B
+    log Pump 2: seal replaced
+    """
+
+  expect_report("run --brief", input, """
+    Log: 1 committed, 0 waiting
+      1. [slot 0] Pump 2: seal replaced
+
+    Memberships
+      from slot 0: A and B, led by A
+      from slot 2: A alone
+
+    Servers
+      A: up, leader, holds 2 of 2 slots
+      B: down, removed, holds 0 of 2 slots
+
+    """)
+}
