@@ -146,6 +146,43 @@ test "settling waits longer on a slower network, and says when it gives up" {
   expect simulation.journal.events.last() == (2000, :stalled)
 }
 
+test "settling allows its usual time after the last message sent under a longer delay" (seed: u64) {
+  var rng = random.new(seed), simulation = Simulation.new(seed)
+  var sent_under = List<Delay>()  // by the message's id
+  delays: List<Delay> = [1, 3, 4, 50, 300, 1500]
+  for _ in 0..rng.between(1, 4) {
+    delay = delays[rng.below(delays.size)]
+    simulation.apply(:delay(delay))
+    simulation.apply(:duplicates(Percent(50 * rng.below(3))))
+    simulation.apply(:loss(Percent(50 * rng.below(3))))
+    simulation.apply(:wait(u32(rng.below(100))))
+    sent_under.grow_to(simulation.cluster.sent_count, delay)
+  }
+
+  // With both servers down, nothing more is logged, and the cluster is never at rest.
+  last_delay = delays[rng.below(delays.size - 1)]
+  for step in [Step.delay(last_delay), :crash(a), :crash(b)] { simulation.apply(step) }
+  var twin = copy simulation
+  for id, delay in sent_under {
+    while delay > last_delay and twin.cluster.wire.has(id) { twin.tick() }
+  }
+
+  simulation.apply(:settle)
+  expect simulation.journal.events.last() == (twin.now + 1000 + 20 * Int(last_delay), :stalled)
+}
+
+test "everything finishes once the delay is lowered, however long it was" (seed: u64) {
+  var rng = random.new(seed)
+  slow: List<Step> = [:delay(Delay(rng.between(4, 3000))), :wait(u32(rng.below(1000))), :delay(3)]
+  simulation = Simulation.play(seed, slow + [:replace(each(a, b)), :log("pump")])
+  expect simulation.logged() == ["pump"] and simulation.is_at_rest()
+}
+
+test "settling doesn't wait for slow messages if there's nothing left to do" {
+  simulation = Simulation.play(1, [:delay(10_000), :wait(5), :delay(3), :log("pump")])
+  expect simulation.logged() == ["pump"] and simulation.now < 50
+}
+
 test "settling doesn't give up while entries are getting further" {
   simulation = Simulation.play(1, List.filled(2000, Step.log("pump")))
   expect simulation.now > 1060 and simulation.logged().size == 2000
