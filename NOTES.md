@@ -61,6 +61,9 @@ None.
 - `settle` gives up when no entry has got any further for 1,000 ticks plus 20 times the delay, and
   the timeline says so. That isn't an error. It waits no longer under loss, so from a loss of about
   80% it can give up with entries waiting, though a long `wait` would commit them.
+- That time doesn't start until every message that was sent under a longer delay than the present one
+  has arrived. That includes a repeated message's second copy, and one that's dropped when it gets to
+  a stopped machine or a cut link.
 - A delay of more than 10,000 ticks is refused.
 - `--seed` on `random` chooses the script, and on `run` it chooses the network's luck.
 - Machines' names can be in either case, and `%` is optional. An entry is trimmed and can't be empty,

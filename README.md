@@ -41,7 +41,7 @@ A script has one step on each line. A line that begins with `#` is a comment. Th
 | `loss 30%`, `duplicates 10%` | Sets how many messages are lost, or arrive twice. Both start at 0 |
 | `delay 10` | Sets the most ticks that a message takes, from 1 to 10000. It starts at 3 |
 | `wait 100` | Lets that many ticks pass |
-| `settle` | Waits until there's nothing left to do, or gives up if nothing moves |
+| `settle` | Waits until there's nothing left to do, or gives up if nothing moves and no message from an earlier, longer delay is on its way |
 
 ## Replacing a server
 An order goes ahead as time passes, in three stages.

@@ -10,7 +10,7 @@ pub type Delay = u32 where 1 <= it <= 10_000
 pub const usual_delay: Delay = 3
 
 // One copy of a message. `is_last` says that no other copy follows it.
-pub data Arrival { tick: Size, id: Size, is_last: Bool }
+pub data Arrival { tick: Size, id: Size, sent_under: Delay, is_last: Bool }
 
 pub type Network {
   pub loss: Percent = 0,
@@ -37,11 +37,11 @@ pub fn Network.carry(edit self, id: Size, now: Size) -> Bool {
   if @happens(@loss) { return false }
   var tick = now + @delay()
   if @happens(@duplicates) {
-    @arrivals.push(Arrival { tick, id, is_last: false }, is_sooner)
+    @arrivals.push(Arrival { tick, id, sent_under: @max_delay, is_last: false }, is_sooner)
     tick += @delay()
   }
 
-  @arrivals.push(Arrival { tick, id, is_last: true }, is_sooner)
+  @arrivals.push(Arrival { tick, id, sent_under: @max_delay, is_last: true }, is_sooner)
   true
 }
 
@@ -54,6 +54,13 @@ pub fn Network.next_arrival(edit self, now: Size) -> Arrival? {
 
   if (try @arrivals.peek()).tick > now { return none }
   @arrivals.pop(is_sooner)
+}
+
+// Returns the tick at which the last message that was sent under a longer delay arrives, if any is
+// still on its way.
+pub fn Network.last_slow_arrival(self) -> Size? {
+  slow = @arrivals.unordered().filter(arrival => arrival.sent_under > @max_delay)
+  slow.max_by(arrival => arrival.tick)?.tick
 }
 
 fn Network.happens(edit self, chance: Percent) -> Bool { @rng.below(100) < chance }

@@ -414,18 +414,21 @@ fn Simulation.deliver(edit self, id: Size) {
   if is_for_device { @journal.watch_device(@now, @cluster.device) }
 }
 
-// Runs until the cluster is at rest, or until no entry has got any further for a long time.
+// Runs until the cluster is at rest, or until no entry has got any further for a long time. That
+// time suits the present delay, so it starts only when what was sent under a longer one has
+// arrived.
 fn Simulation.settle(edit self) {
   claim if old @is_calm(old @now) { @is_calm(@now) }
   claim @keeps_crashes_of(old self)
 
+  slow_until = @network.last_slow_arrival() else @now
   var idle_ticks = 0
   while not @is_at_rest() and idle_ticks < 1000 + 20 * Int(@network.max_delay) {
     invariant @keeps_crashes_of(old self)
 
     before = @progress()
     @tick()
-    idle_ticks = if @progress() > before { 0 } else { idle_ticks + 1 }
+    idle_ticks = if @progress() > before or @now <= slow_until { 0 } else { idle_ticks + 1 }
   }
 
   if not @is_at_rest() { @journal.note(@now, :stalled) }

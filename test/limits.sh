@@ -27,6 +27,7 @@ printf 'crash B\ncrash device\nlog Valve\n' | expect_in_time 'Log: 0 committed, 
   expect_in_time 'Log: 1000 committed, 0 waiting'
 { seq 1000 | sed 's/^/log Valve /'; printf 'settle\nreplace B\n'; } | expect_in_time '  B: done'
 printf 'crash B\nlog Valve\nwait 9000\nreplace device\n' | expect_in_time '  device: done'
+printf 'wait %s\ndelay 1\nreplace B\nlog Valve\n' "$longest" | expect_in_time '  B: done'
 
 # A random script is printed as it's made, so one that's too long to hold in memory starts at once.
 "$PROGRAM" random --failures 1000 | head -n 1000 > start
