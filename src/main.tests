@@ -899,3 +899,30 @@ test "a crashed server is voted out after a long delay is lowered" with scenario
 
     """)
 }
+
+test "a member that never got the slot that let it in is joining" with scenarios {
+  input = """
+    crash B
+    settle
+    restart B
+    wait 8
+    cut A B
+    crash A
+    log Pump 2: seal replaced
+    """
+
+  expect_report("run --brief", input, """
+    Log: 0 committed, 1 waiting
+      waiting: Pump 2: seal replaced
+
+    Memberships
+      from slot 0: A and B, led by A
+      from slot 1: A alone
+      from slot 2: A and B, led by A
+
+    Servers
+      A: down, leader, holds 2 of 2 slots
+      B: up, joining, holds 1 of 2 slots
+
+    """)
+}
