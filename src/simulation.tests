@@ -4,6 +4,7 @@ import ./helpers { storm_steps }
 import ./journal { Storage }
 import ./network { Delay, Percent }
 import ./protocol { Decree }
+import ./report
 
 const a: Node = :server(:a)
 const b: Node = :server(:b)
@@ -450,6 +451,35 @@ test "a restart keeps a server's disk and wipes its memory, whether or not it ha
   expect simulation.cluster.server(side).hears_peer()
   simulation.apply(:wait(1))
   expect not simulation.cluster.server(side).hears_peer()
+}
+
+// Returns the role that the report gives a server.
+fn Simulation.role(self, side: Side) -> Text {
+  text = report.brief(self)
+  line =
+    text.lines().first_where(each => each.starts_with("  {side.label}: ")) else panic("no role")
+  line.split(',').list()[1].trim()
+}
+
+test "a follower can take over from a dead leader, and a joining server can't" (seed: u64) {
+  var rng = random.new(seed)
+  side = each(Side.all)
+  (own, other): (Node, Node) = (:server(side), :server(side.other()))
+  comeback: Step = each(Step.restart(own), :replace(own))
+  var simulation = after(seed, [:crash(own), :log("pump"), :settle, comeback])
+  for _ in 0..25 {
+    if rng.below(5) == 0 { simulation.apply(:log("valve")) }
+    simulation.tick()
+    if simulation.cluster.membership() != :both(side.other()) { continue }
+
+    var bereft = copy simulation
+    for step in [Step.cut(a, b), :crash(other), :crash(own)] { bereft.apply(step) }
+    expect bereft.role(side) == simulation.role(side)
+
+    for step in [Step.restart(own), :log("crane"), :wait(100)] { bereft.apply(step) }
+    expect simulation.role(side)
+      == if bereft.logged().has("crane") { "follower" } else { "joining" }
+  }
 }
 
 // These are about replacing a server.
