@@ -22,6 +22,10 @@ The first run prints [this report](examples/outage.out), which begins:
        48  the device forgets slot 1
        48  the device forgets slot 2
 
+The Servers section shows each server as `leader`, `follower`, `joining` or `removed`. A member is
+`joining` until it holds the slot that last let it in, whether it's up or down, and can't take over
+until then.
+
 `run --brief` leaves out the timeline and the device, so that runs can be compared.
 
 The same script and `--seed` give the same run. The exit code is 1 for a mistake in the script, 2 for
@@ -120,6 +124,8 @@ These hold for any order of events, with any crashes, and with messages lost, re
   machine starts with an empty log, and is let in only once it has copied all of it.
 - Until a new machine holds the slot that lets it in, it casts no vote, asks for none and commits
   nothing.
+- A server is found to be joining just when it's a member that lacks the slot that last let it in.
+  Printing that in the report is only tested.
 - The device holds at most two votes, with at most four entries between them. An entry can be any
   length, so that doesn't limit its bytes.
 

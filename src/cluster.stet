@@ -145,6 +145,17 @@ pub fn Cluster.membership(self) -> Membership {
   protocol.membership_at(@committed, @committed.size)
 }
 
+pub fn Cluster.is_joining(self, side: Side) -> Bool {
+  // It's a member, and doesn't yet hold every slot that let it in.
+  claim result
+    == (@membership().has(side) and any slot in @server(side).disk.log.size..@committed.size {
+      @committed[slot].membership.has(side) and not moves.voters(@committed, slot).has(side)
+    })
+
+  // No member is more than a slot behind, so its own log then ends with it still out.
+  @membership().has(side) and not @server(side).disk.membership().has(side)
+}
+
 pub fn Cluster.write(edit self, entry: Str) {
   claim @desk.entries == old @desk.entries + [entry]
 

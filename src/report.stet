@@ -94,6 +94,8 @@ fn servers(run: Simulation) -> Text {
     power = if run.is_up(:server(side)) { "up" } else { "down" }
     role = if membership.leader() == side {
       "leader"
+    } else if run.cluster.is_joining(side) {
+      "joining"
     } else if membership.has(side) {
       "follower"
     } else {

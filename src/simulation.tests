@@ -482,6 +482,13 @@ test "a follower can take over from a dead leader, and a joining server can't" (
   }
 }
 
+test "a follower that lacks only a later slot is still a follower" {
+  comeback: Step = each(Step.restart(b), :replace(b))
+  var simulation = after(1, [:crash(b), :settle, comeback, :settle, :crash(b), :log("pump")])
+  while simulation.logged().is_empty() { simulation.tick() }
+  expect report.brief(simulation).contains("  B: down, follower, holds 2 of 3 slots\n")
+}
+
 // These are about replacing a server.
 
 fn Simulation.stages(self) -> List<(Node, orders.Stage)> {
