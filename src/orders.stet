@@ -27,7 +27,13 @@ pub fn Orders.give(edit self, node: Node, is_crashed: Bool, cluster: Cluster) {
   @waiting.push(node)
 }
 
-pub fn Orders.mark_swapped(edit self, node: Node) { @waiting.retain(each => each != node) }
+pub fn Orders.mark_swapped(edit self, node: Node) {
+  // The other orders keep their places.
+  claim @is_ahead(:a, :b) == (old @is_ahead(:a, :b) and node is not :server(_))
+  claim @is_ahead(:b, :a) == (old @is_ahead(:b, :a) and node is not :server(_))
+
+  @waiting.retain(each => each != node)
+}
 
 // Says whether both servers have an order waiting, and the first one's is the older.
 pub fn Orders.is_ahead(self, first: Side, second: Side) -> Bool {
