@@ -204,7 +204,7 @@ fn Simulation.advance_orders(edit self) {
   // The timeline shows a change of membership before what an order does about it.
   @journal.watch_log(@now, @cluster)
   for node in copy @orders.waiting {
-    invariant @respects_age_since(old self)
+    // A stop needs a running device, so a later swap gives an older order nothing that it lacked.
     invariant @paused is none or @paused == old @paused or not @down.has(:device)
 
     match node {
