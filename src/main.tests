@@ -926,3 +926,232 @@ test "a member that never got the slot that let it in is joining" with scenarios
 
     """)
 }
+
+test "a script in a folder can have comments, CR LF, spare spaces and no last newline"
+    with scenarios {
+  night = "# Night shift\r\n\r\n  log   Pump #2: seal replaced  \r\nsettle\r\ncrash a\r\nsettle\r\n"
+    + "log crash B"
+  scenarios.run(main, autostart: false, files: [("drills/night.txt", night)], () => {
+    expect run_command("run --brief drills/night.txt") == CommandResult {
+      stdout: """
+        Log: 2 committed, 0 waiting
+          1. [slot 0] Pump #2: seal replaced
+          2. [slot 2] crash B
+
+        Memberships
+          from slot 0: A and B, led by A
+          from slot 2: B alone
+
+        Servers
+          A: down, removed, holds 1 of 3 slots
+          B: up, leader, holds 3 of 3 slots
+
+        """,
+    }
+  })
+}
+
+test "with every message lost, the report shows an entry waiting and an idle device"
+    with scenarios {
+  input = """
+    loss 100
+    log Pump 2: seal replaced
+    """
+
+  expect_report("run", input, """
+    Timeline: 1,060 ticks
+         0  > loss 100%
+        20  A finds B unresponsive
+        20  B finds A unresponsive
+      1060  gave up waiting for the cluster to settle
+
+    Log: 0 committed, 1 waiting
+      waiting: Pump 2: seal replaced
+
+    Memberships
+      from slot 0: A and B, led by A
+
+    Servers
+      A: up, leader, holds 0 of 0 slots
+      B: up, follower, holds 0 of 0 slots
+
+    Device: up
+      received: 0 messages, carrying 0 entries
+      peak storage: 0 votes, 0 entries, 0 bytes of text
+      storage now: 0 votes, 0 entries, 0 bytes of text
+
+    """)
+}
+
+test "equal entries are each logged once, though every message is repeated" with scenarios {
+  input = """
+    duplicates 100%
+    log Valve 1: greased
+    log Valve 1: greased
+    log Valve 2:\u{1b} greased
+    log Valve 3: greased
+    log Valve 4: greased
+    """
+
+  expect_report("run --brief", input, """
+    Log: 5 committed, 0 waiting
+      1. [slot 0] Valve 1: greased
+      2. [slot 0] Valve 1: greased
+      3. [slot 0] Valve 2:\u{fffd} greased
+      4. [slot 0] Valve 3: greased
+      5. [slot 1] Valve 4: greased
+
+    Memberships
+      from slot 0: A and B, led by A
+
+    Servers
+      A: up, leader, holds 2 of 2 slots
+      B: up, follower, holds 2 of 2 slots
+
+    """)
+}
+
+test "the report shows a full batch on the device" with scenarios {
+  input = """
+    delay 1
+    crash B
+    log café
+    log pump
+    log crane
+    log flare
+    log valve
+    """
+
+  expect_report("run", input, """
+    Timeline: 34 ticks
+       0  > delay 1
+       0  > crash B
+      20  A finds B unresponsive
+      27  the device votes in slot 0, for entries 1 to 4
+      31  the device votes in slot 1, for A alone
+      31  slot 1 removes B
+      33  the device forgets slot 0
+      33  the device forgets slot 1
+
+    Log: 5 committed, 0 waiting
+      1. [slot 0] café
+      2. [slot 0] pump
+      3. [slot 0] crane
+      4. [slot 0] flare
+      5. [slot 2] valve
+
+    Memberships
+      from slot 0: A and B, led by A
+      from slot 2: A alone
+
+    Servers
+      A: up, leader, holds 3 of 3 slots
+      B: down, removed, holds 0 of 3 slots
+
+    Device: up
+      received: 5 messages, carrying 4 entries
+      peak storage: 2 votes, 4 entries, 19 bytes of text
+      storage now: 0 votes, 0 entries, 0 bytes of text
+
+    """)
+}
+
+test "a seed gives the same report of loss, a cut link and an order" with scenarios {
+  input = """
+    loss 30%
+    cut A B
+    log Pump 2: seal replaced
+    settle
+    loss 0
+    heal B A
+    replace A
+    """
+
+  expect_report("run --seed 7", input, """
+    Timeline: 98 ticks
+       0  > loss 30%
+       0  > cut A B
+      20  A finds B unresponsive
+      20  B finds A unresponsive
+      29  the device votes in slot 0, for entry 1
+      41  the device votes in slot 1, for A alone
+      41  slot 1 removes B
+      62  the device forgets slot 0
+      62  the device forgets slot 1
+      62  > loss 0%
+      62  > heal B A
+      62  > replace A
+      63  slot 2 lets B rejoin
+      64  A is stopped to be replaced
+      83  B finds A unresponsive
+      90  the device votes in slot 3, for B alone
+      90  slot 3 removes A
+      92  A is replaced
+      94  the device forgets slot 3
+      97  slot 4 lets A rejoin
+
+    Log: 1 committed, 0 waiting
+      1. [slot 0] Pump 2: seal replaced
+
+    Memberships
+      from slot 0: A and B, led by A
+      from slot 2: A alone
+      from slot 3: A and B, led by A
+      from slot 4: B alone
+      from slot 5: A and B, led by B
+
+    Servers
+      A: up, follower, holds 5 of 5 slots
+      B: up, leader, holds 5 of 5 slots
+
+    Replacements
+      A: done
+
+    Device: up
+      received: 22 messages, carrying 1 entry
+      peak storage: 2 votes, 1 entry, 21 bytes of text
+      storage now: 0 votes, 0 entries, 0 bytes of text
+
+    """)
+}
+
+test "a seed gives the same random script, with its replacements" with scenarios {
+  expect_report(
+    "random --seed 5 --failures 2 --replacements 2",
+    "",
+    """
+      wait 49
+      cut B device
+      replace B
+      log Generator 4: greased
+      log Valve 4: greased
+      wait 29
+      heal B device
+      log Lifeboat 4: seal replaced
+      log Lifeboat 2: seal replaced
+      wait 5
+      duplicates 24%
+      replace B
+      wait 44
+      duplicates 0%
+
+      """,
+  )
+}
+
+test "a delay that's too long is refused, with the limit" with scenarios {
+  with_tool(() => {
+    expect run_command("run", input: "# Slow link\n\ndelay 10001\nlog Pump 2: seal replaced\n")
+      == CommandResult {
+        exit_code: 1,
+        stderr: "spare: line 3: expected a number of ticks from 1 to 10000\n",
+      }
+  })
+}
+
+test "a script that's missing is refused, with its name" with scenarios {
+  with_tool(() => {
+    expect run_command("run missing.txt")
+      == CommandResult { exit_code: 2, stderr: "spare: \"missing.txt\": no such file or folder\n" }
+  })
+}
