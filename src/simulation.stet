@@ -2,12 +2,11 @@
 import ./cluster { Cluster }
 import ./journal { Journal }
 import ./network { Network }
-import ./orders { Orders }
 import ./protocol { Message, Node, Side }
 import ./script { Step }
 import ./server { Disk, Duty }
 
-part settle, proofs/calm
+part orders, settle, proofs/calm
 
 pub type Simulation {
   pub readonly cluster: Cluster,
@@ -191,149 +190,6 @@ fn Simulation.tick(edit self) {
 
   // The new heartbeats will be in time even for a server that has only just heard one.
   prove if old @is_calm(old @now) { @will_hear(:a, @now + 19) and @will_hear(:b, @now + 19) }
-}
-
-fn Simulation.advance_orders(edit self) {
-  claim if (old @orders).waiting.is_empty() { identical(self, old self) }
-  claim @keeps_crashes_of(old self)
-  claim if old @is_quiet() { @is_quiet() and @keeps_heartbeats_of(old self) }
-  claim @respects_age_since(old self)
-
-  if @orders.waiting.is_empty() { return }
-
-  // The timeline shows a change of membership before what an order does about it.
-  @journal.watch_log(@now, @cluster)
-  for node in copy @orders.waiting {
-    // A stop needs a running device, so a later swap gives an older order nothing that it lacked.
-    invariant @paused is none or @paused == old @paused or not @down.has(:device)
-
-    match node {
-      :server(side) => @advance_order(if @must_give_way(side) { side.other() } else { side })
-      :device => @advance_device_order()
-      :desk => panic("no script can name the desk")
-    }
-  }
-}
-
-// Says whether an older order could stop its server too. That one has had its turn, but the device
-// may have been swapped since.
-fn Simulation.must_give_way(self, side: Side) -> Bool {
-  @should_stop(side) and @should_stop(side.other()) and @orders.is_ahead(side.other(), side)
-}
-
-// No server has been stopped while an older order could have stopped the other one.
-spec fn Simulation.respects_age_since(self, before: Simulation) -> Bool {
-  if @paused is some(:server(side)) and @paused != before.paused {
-    not (@orders.is_ahead(side.other(), side) and @could_spare(side.other()))
-  }
-}
-
-// The log could spare this server, if no order had stopped the other.
-spec fn Simulation.could_spare(self, side: Side) -> Bool {
-  @cluster.membership() is :both(_)
-    and not (@down.has(:server(:a)) or @down.has(:server(:b)) or @down.has(:device))
-    and not @cuts.has((:server(side.other()), :device))
-    and @cluster.server(side.other()).disk.log == @cluster.committed
-}
-
-fn Simulation.advance_device_order(edit self) {
-  claim @keeps_crashes_of(old self)
-  claim if old @is_quiet() { @is_quiet() and @keeps_heartbeats_of(old self) }
-
-  // The order swaps the device just when no member lacks what it voted for. The new one runs.
-  claim if old @cluster.has_saved_votes() {
-    @cluster.device_generation == old @cluster.device_generation + 1
-      and @is_up(:device)
-      and not @orders.waiting.has(:device)
-  } else {
-    identical(self, old self)
-  }
-
-  if not @cluster.can_spare_device() { return }
-
-  @cluster.replace_device()
-  @journal.note_new_device(@now)
-  @power_on(:device)
-  @orders.mark_swapped(:device)
-}
-
-fn Simulation.advance_order(edit self, side: Side) {
-  claim @keeps_crashes_of(old self)
-
-  // An order stops only its own server, and only while the other holds the whole committed log.
-  claim if @paused is some(node) and node != old @paused {
-    node == :server(side) and @cluster.server(side.other()).disk.log == @cluster.committed
-  }
-
-  // It never leaves a member stopped that the log needs.
-  claim if @paused == :server(side) and @cluster.membership().has(side) {
-    @cluster.membership() is :both(_)
-      and not @down.has(:server(side.other()))
-      and not @down.has(:device)
-      and not @cuts.has((:server(side.other()), :device))
-  }
-
-  // Voted out or not, it's never left stopped while the other runs and can't reach the device.
-  claim if @paused == :server(side) and @is_up(:server(side.other())) {
-    not @down.has(:device) and not @cuts.has((:server(side.other()), :device))
-  }
-
-  // It destroys a disk only while the other server is running, and then the new machine runs too.
-  claim @cluster.generation(side.other()) == old @cluster.generation(side.other())
-  claim if @cluster.generation(side) != old @cluster.generation(side) {
-    @is_up(:server(:a)) and @is_up(:server(:b))
-  }
-
-  if @can_swap(side) {
-    @swap(side)
-  } else if @should_stop(side) {
-    @paused = :server(side)
-    @journal.note(@now, :stopped(side))
-  } else if @should_start_again(side) {
-    @paused = none
-    @cluster.restart(side)
-    @journal.note(@now, :started_again(side))
-  }
-}
-
-fn Simulation.should_stop(self, side: Side) -> Bool {
-  @is_running_member(side)
-    and @has_quorum_without(side)
-    and @cluster.server(side.other()).disk.log.size == @cluster.committed.size
-}
-
-fn Simulation.should_start_again(self, side: Side) -> Bool {
-  if @paused != :server(side) { return false }
-  if @cluster.membership().has(side) { return not @has_quorum_without(side) }
-
-  // It has been voted out, and the other server can now learn that only from this one.
-  @is_up(:server(side.other())) and not @can_swap(side) and not @reaches_device(side.other())
-}
-
-fn Simulation.is_running_member(self, side: Side) -> Bool {
-  @is_up(:server(side)) and @cluster.membership().has(side)
-}
-
-// Says whether the other server and the device could vote this one out.
-fn Simulation.has_quorum_without(self, side: Side) -> Bool {
-  @is_running_member(side.other()) and @reaches_device(side.other())
-}
-
-fn Simulation.reaches_device(self, side: Side) -> Bool {
-  @is_up(:device) and not @cuts.has((:server(side), :device))
-}
-
-fn Simulation.can_swap(self, side: Side) -> Bool {
-  @is_up(:server(side.other())) and @cluster.server(side.other()).is_sole_member()
-}
-
-fn Simulation.swap(edit self, side: Side) {
-  proved require @can_swap(side)
-
-  @cluster.replace(side)
-  @power_on(:server(side))
-  @orders.mark_swapped(:server(side))
-  @journal.note(@now, :replaced(side))
 }
 
 fn Simulation.take_arrivals(edit self) {

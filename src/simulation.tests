@@ -491,7 +491,7 @@ test "a follower that lacks only a later slot is still a follower" {
 
 // These are about replacing a server.
 
-fn Simulation.stages(self) -> List<(Node, orders.Stage)> {
+fn Simulation.stages(self) -> List<(Node, Stage)> {
   List.filled_by(
     @orders.given.size,
     index => (@orders.given[index], @orders.stage(index, @cluster)),
