@@ -13,7 +13,7 @@ fn Cluster.run(edit self, ticks: Int, running: [Side], passes: fn(Message) -> Bo
 
     var id = start
     while id < @sent_count {
-      is_down = @wire[id].ends().1 is :server(to) and not running.has(to)
+      is_down = @wire[id].ends().1 is :machine(:server(to)) and not running.has(to)
       if not is_down and passes(@wire[id]) { @deliver(id) }
       @discard(id)
       id += 1
@@ -600,7 +600,7 @@ fn check_newcomer(before: Cluster, after: Cluster, side: Side) {
   expect disk.log == before.server(side).disk.log or after.committed == before.committed
   for id in before.sent_count..after.sent_count {
     message = after.wire[id]
-    if message.ends().0 == :server(side) {
+    if message.ends().0 == :machine(:server(side)) {
       expect message is :receipt(_, _) | :to_peer(_, _, _, :status | :outcome(_, _))
     }
   }

@@ -6,33 +6,33 @@ pub type Stage = waiting | copying | done | failed
 
 pub type Orders {
   // Both lists have the oldest first.
-  pub readonly given: List<Node> = [],    // all that weren't ignored
-  pub readonly waiting: List<Node> = [],  // those that haven't had their swap
-  failed: Set<Size> = Set(),              // positions in `given`
+  pub readonly given: List<Machine> = [],    // all that weren't ignored
+  pub readonly waiting: List<Machine> = [],  // those that haven't had their swap
+  failed: Set<Size> = Set(),                 // positions in `given`
 }
 
 pub fn Orders.new() -> Orders { Orders {} }
 
 // Takes an order, unless the machine has one that's unfinished. But if that one's new machine has
 // crashed while it's copying, that order fails, and this one is taken.
-pub fn Orders.give(edit self, node: Node, is_crashed: Bool, cluster: Cluster) {
-  stage = @latest_stage(node, cluster)
+pub fn Orders.give(edit self, machine: Machine, is_crashed: Bool, cluster: Cluster) {
+  stage = @latest_stage(machine, cluster)
   if stage is :copying and is_crashed {
-    @failed.add(@given.find_last_where(each => each == node) else panic("no order brought it"))
+    @failed.add(@given.find_last_where(each => each == machine) else panic("no order brought it"))
   } else if stage is not :done {
     return
   }
 
-  @given.push(node)
-  @waiting.push(node)
+  @given.push(machine)
+  @waiting.push(machine)
 }
 
-pub fn Orders.mark_swapped(edit self, node: Node) {
+pub fn Orders.mark_swapped(edit self, machine: Machine) {
   // The other orders keep their places.
-  claim @is_ahead(:a, :b) == (old @is_ahead(:a, :b) and node is not :server(_))
-  claim @is_ahead(:b, :a) == (old @is_ahead(:b, :a) and node is not :server(_))
+  claim @is_ahead(:a, :b) == (old @is_ahead(:a, :b) and machine is not :server(_))
+  claim @is_ahead(:b, :a) == (old @is_ahead(:b, :a) and machine is not :server(_))
 
-  @waiting.retain(each => each != node)
+  @waiting.retain(each => each != machine)
 }
 
 // Says whether both servers have an order waiting, and the first one's is the older.
@@ -49,13 +49,13 @@ pub fn Orders.are_done(self, cluster: Cluster) -> Bool {
 // Returns the stage of the order at this position in `given`.
 pub fn Orders.stage(self, index: Size, cluster: Cluster) -> Stage {
   if @failed.has(index) { return :failed }
-  node = @given[index]
-  if @given[index + 1..].has(node) { :done } else { @latest_stage(node, cluster) }
+  machine = @given[index]
+  if @given[index + 1..].has(machine) { :done } else { @latest_stage(machine, cluster) }
 }
 
-fn Orders.latest_stage(self, node: Node, cluster: Cluster) -> Stage {
-  if @waiting.has(node) { return :waiting }
-  if node is :server(side) and cluster.server(side).disk.is_new() { :copying } else { :done }
+fn Orders.latest_stage(self, machine: Machine, cluster: Cluster) -> Stage {
+  if @waiting.has(machine) { return :waiting }
+  if machine is :server(side) and cluster.server(side).disk.is_new() { :copying } else { :done }
 }
 
 fn Simulation.advance_orders(edit self) {
@@ -68,14 +68,13 @@ fn Simulation.advance_orders(edit self) {
 
   // The timeline shows a change of membership before what an order does about it.
   @journal.watch_log(@now, @cluster)
-  for node in copy @orders.waiting {
+  for machine in copy @orders.waiting {
     // A stop needs a running device, so a later swap gives an older order nothing that it lacked.
     invariant @paused is none or @paused == old @paused or not @down.has(:device)
 
-    match node {
+    match machine {
       :server(side) => @advance_order(if @must_give_way(side) { side.other() } else { side })
       :device => @advance_device_order()
-      :desk => panic("no script can name the desk")
     }
   }
 }
@@ -126,8 +125,8 @@ fn Simulation.advance_order(edit self, side: Side) {
   claim @keeps_crashes_of(old self)
 
   // An order stops only its own server, and only while the other holds the whole committed log.
-  claim if @paused is some(node) and node != old @paused {
-    node == :server(side) and @cluster.server(side.other()).disk.log == @cluster.committed
+  claim if @paused is some(machine) and machine != old @paused {
+    machine == :server(side) and @cluster.server(side.other()).disk.log == @cluster.committed
   }
 
   // It never leaves a member stopped that the log needs.

@@ -93,24 +93,33 @@ pub type Message =
   | submit(to: Side, batch: Batch)
   | receipt(from: Side, entry_count: Size)
 
-pub type Node = server(Side) | device | desk
+// What a script can crash, cut off or replace.
+pub type Machine = server(Side) | device
+
+// What can send or get a message.
+pub type Node = machine(Machine) | desk
 
 // Returns the sender and the recipient.
 pub fn Message.ends(self) -> (Node, Node) {
-  claim (result.0 == :device) == (self is :from_device(_, _, _))
-  claim (result.1 == :device) == (self is :to_device(_, _, _))
+  claim (result.0 == :machine(:device)) == (self is :from_device(_, _, _))
+  claim (result.1 == :machine(:device)) == (self is :to_device(_, _, _))
   claim if self is :to_peer(to, _, _, _) | :from_device(to, _, _) | :submit(to, _) {
-    result.1 == :server(to)
+    result.1 == :machine(:server(to))
   }
 
-  claim if self is :to_device(from, _, _) | :receipt(from, _) { result.0 == :server(from) }
-  claim if self is :to_peer(_, _, _, _) { result.0 is :server(_) and result.0 != result.1 }
+  claim if self is :to_device(from, _, _) | :receipt(from, _) {
+    result.0 == :machine(:server(from))
+  }
+
+  claim if self is :to_peer(_, _, _, _) {
+    result.0 is :machine(:server(_)) and result.0 != result.1
+  }
 
   match self {
-    :to_peer(to, _, _, _) => (:server(to.other()), :server(to))
-    :to_device(from, _, _) => (:server(from), :device)
-    :from_device(to, _, _) => (:device, :server(to))
-    :submit(to, _) => (:desk, :server(to))
-    :receipt(from, _) => (:server(from), :desk)
+    :to_peer(to, _, _, _) => (:machine(:server(to.other())), :machine(:server(to)))
+    :to_device(from, _, _) => (:machine(:server(from)), :machine(:device))
+    :from_device(to, _, _) => (:machine(:device), :machine(:server(to)))
+    :submit(to, _) => (:desk, :machine(:server(to)))
+    :receipt(from, _) => (:machine(:server(from)), :desk)
   }
 }

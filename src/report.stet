@@ -111,8 +111,8 @@ fn servers(run: Simulation) -> Text {
 
 fn replacements(run: Simulation) -> Text {
   var text = "Replacements\n"
-  for index, node in run.orders.given {
-    text.add("  {script.name(node)}: {run.orders.stage(index, run.cluster).name}\n")
+  for index, machine in run.orders.given {
+    text.add("  {script.name(machine)}: {run.orders.stage(index, run.cluster).name}\n")
   }
 
   text

@@ -219,7 +219,9 @@ pub spec fn World.device_said(self, note: Note) -> Bool {
 }
 
 pub spec fn World.may_give(self, side: Side, input: Input) -> Bool {
-  if input is :message(message) { message.ends().1 == :server(side) and @bears_out(message) }
+  if input is :message(message) {
+    message.ends().1 == :machine(:server(side)) and @bears_out(message)
+  }
 }
 
 // The world after a server has heard a note, and been left with this disk.

@@ -1,14 +1,14 @@
 // The script format, which has one step on each line.
 import ./network { Delay, Percent }
-import ./protocol { Node }
+import ./protocol { Machine }
 
 pub type Step =
   | log(Text)
-  | crash(Node)
-  | restart(Node)
-  | replace(Node)
-  | cut(Node, Node)
-  | heal(Node, Node)
+  | crash(Machine)
+  | restart(Machine)
+  | replace(Machine)
+  | cut(Machine, Machine)
+  | heal(Machine, Machine)
   | loss(Percent)
   | duplicates(Percent)
   | delay(Delay)
@@ -36,9 +36,9 @@ pub fn parse_line(bytes: [u8]) -> Step? {
   rest = line.trim_prefix(verb).trim()
   match verb {
     "log" => if rest.is_empty() { fail Problem.no_entry } else { :log(rest) }
-    "crash" => :crash(machine(rest) else fail Problem.bad_machine)
-    "restart" => :restart(machine(rest) else fail Problem.bad_machine)
-    "replace" => :replace(machine(rest) else fail Problem.bad_machine)
+    "crash" => :crash(machine_named(rest) else fail Problem.bad_machine)
+    "restart" => :restart(machine_named(rest) else fail Problem.bad_machine)
+    "replace" => :replace(machine_named(rest) else fail Problem.bad_machine)
     "cut" | "heal" => {
       (one, other) = link(rest) else fail Problem.bad_link
       if verb == "cut" { :cut(one, other) } else { :heal(one, other) }
@@ -52,7 +52,7 @@ pub fn parse_line(bytes: [u8]) -> Step? {
   }
 }
 
-fn machine(word: Str) -> Node? {
+fn machine_named(word: Str) -> Machine? {
   match word.lower_ascii() {
     "a" => :server(:a)
     "b" => :server(:b)
@@ -61,9 +61,9 @@ fn machine(word: Str) -> Node? {
   }
 }
 
-fn link(text: Str) -> (Node, Node)? {
+fn link(text: Str) -> (Machine, Machine)? {
   [first, second] = text.words().list() else return none
-  (one, other) = (try machine(first), try machine(second))
+  (one, other) = (try machine_named(first), try machine_named(second))
   if one == other { none } else { (one, other) }
 }
 
@@ -77,9 +77,9 @@ fn percent(word: Str) -> Percent? { Percent.of(try ticks(word.trim_suffix("%")))
 pub fn line_of(step: Step) -> Text {
   match step {
     :log(entry) => "log {entry}"
-    :crash(node) => "crash {name(node)}"
-    :restart(node) => "restart {name(node)}"
-    :replace(node) => "replace {name(node)}"
+    :crash(machine) => "crash {name(machine)}"
+    :restart(machine) => "restart {name(machine)}"
+    :replace(machine) => "replace {name(machine)}"
     :cut(one, other) => "cut {name(one)} {name(other)}"
     :heal(one, other) => "heal {name(one)} {name(other)}"
     :loss(chance) => "loss {chance}%"
@@ -90,10 +90,9 @@ pub fn line_of(step: Step) -> Text {
   }
 }
 
-pub fn name(node: Node) -> Str {
-  match node {
+pub fn name(machine: Machine) -> Str {
+  match machine {
     :server(side) => side.label
     :device => "device"
-    :desk => "desk"
   }
 }

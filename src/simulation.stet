@@ -2,7 +2,7 @@
 import ./cluster { Cluster }
 import ./journal { Journal }
 import ./network { Network }
-import ./protocol { Message, Node, Side }
+import ./protocol { Message, Machine, Side }
 import ./script { Step }
 import ./server { Disk, Duty }
 
@@ -14,9 +14,9 @@ pub type Simulation {
   pub readonly journal: Journal,
   pub readonly orders: Orders,
   network: Network,
-  down: Set<Node> = Set(),          // what the script has crashed
-  paused: Node? = none,             // the server that an order has stopped, and may start again
-  cuts: Set<(Node, Node)> = Set(),  // each in both directions
+  down: Set<Machine> = Set(),  // what the script has crashed
+  paused: Machine? = none,  // the server that an order has stopped, and may start again
+  cuts: Set<(Machine, Machine)> = Set(),  // each in both directions
 }
   // The journal's storage figures are the device's own, and its peak never falls.
   claim @journal.storage.measures(@cluster.device) and @journal.peak.covers(@journal.storage)
@@ -36,7 +36,7 @@ fn Simulation.new(seed: u64) -> Simulation {
 // order to replace one.
 pub spec fn is_harmless(step: Step) -> Bool {
   match step {
-    :crash(node) | :replace(node) => node is not :server(_)
+    :crash(machine) | :replace(machine) => machine is not :server(_)
     :cut(one, other) => one is not :server(_) or other is not :server(_)
     :loss(percent) => percent == 0
     :delay(ticks) => ticks < 20
@@ -73,14 +73,14 @@ fn Simulation.apply(edit self, step: Step) {
 
   // Each failure starts with its own step, and lasts until the step that ends it. A crash also ends
   // when the machine is replaced.
-  claim every node: Node {
-    @down.has(node)
-      == (step == :crash(node)
-        or (step != :restart(node) and (old self).stays_down(node, @cluster)))
+  claim every machine: Machine {
+    @down.has(machine)
+      == (step == :crash(machine)
+        or (step != :restart(machine) and (old self).stays_down(machine, @cluster)))
   }
 
-  claim every one: Node {
-    every other: Node {
+  claim every one: Machine {
+    every other: Machine {
       is_cut = step == :cut(one, other) or step == :cut(other, one)
       is_healed = step == :heal(one, other) or step == :heal(other, one)
       @cuts.has((one, other)) == (is_cut or ((old @cuts).has((one, other)) and not is_healed))
@@ -95,7 +95,10 @@ fn Simulation.apply(edit self, step: Step) {
   // Nothing reaches a stopped machine, or crosses a cut link.
   claim before Cluster.deliver(cluster, id) {
     (from, to) = cluster.wire[id].ends()
-    not (old self).stays_down(to, cluster) and not (old @cuts).has((from, to))
+    if to is :machine(recipient) {
+      not (old self).stays_down(recipient, cluster)
+        and not (from is :machine(sender) and (old @cuts).has((sender, recipient)))
+    }
   }
 
   // The peak covers what the device held after each message, even if the next made it forget that.
@@ -106,15 +109,15 @@ fn Simulation.apply(edit self, step: Step) {
   if step is not (:log(_) | :wait(_) | :settle) { @journal.note(@now, :fault(step)) }
   match step {
     :log(entry) => @cluster.write(entry)
-    :crash(node) => {
-      @down.add(node)
-      if @paused == node { @paused = none }
+    :crash(machine) => {
+      @down.add(machine)
+      if @paused == machine { @paused = none }
     }
-    :restart(node) => {
-      @power_on(node)
-      if node is :server(side) { @cluster.restart(side) }
+    :restart(machine) => {
+      @power_on(machine)
+      if machine is :server(side) { @cluster.restart(side) }
     }
-    :replace(node) => @orders.give(node, @down.has(node), @cluster)
+    :replace(machine) => @orders.give(machine, @down.has(machine), @cluster)
     :cut(one, other) => @cuts.extend([(one, other), (other, one)])
     :heal(one, other) => @cuts.retain(link => link != (one, other) and link != (other, one))
     :loss(percent) => @network.loss = percent
@@ -129,14 +132,15 @@ fn Simulation.apply(edit self, step: Step) {
   }
 }
 
-pub fn Simulation.is_up(self, node: Node) -> Bool { not @down.has(node) and @paused != node }
+pub fn Simulation.is_up(self, machine: Machine) -> Bool {
+  not @down.has(machine) and @paused != machine
+}
 
 // The script has crashed this machine, and in that later cluster it hasn't been replaced.
-spec fn Simulation.stays_down(self, node: Node, later: Cluster) -> Bool {
-  @down.has(node) and match node {
+spec fn Simulation.stays_down(self, machine: Machine, later: Cluster) -> Bool {
+  @down.has(machine) and match machine {
     :server(side) => later.generation(side) == @cluster.generation(side)
     :device => later.device_generation == @cluster.device_generation
-    :desk => true
   }
 }
 
@@ -145,17 +149,21 @@ spec fn Simulation.keeps_crashes_of(self, before: Simulation) -> Bool {
   @cluster.generation(:a) >= before.cluster.generation(:a)
     and @cluster.generation(:b) >= before.cluster.generation(:b)
     and @cluster.device_generation >= before.cluster.device_generation
-    and every node: Node { @down.has(node) == before.stays_down(node, @cluster) }
+    and every machine: Machine { @down.has(machine) == before.stays_down(machine, @cluster) }
 }
 
-fn Simulation.power_on(edit self, node: Node) {
-  _ = @down.swap_remove(node)
-  if @paused == node { @paused = none }
+fn Simulation.power_on(edit self, machine: Machine) {
+  _ = @down.swap_remove(machine)
+  if @paused == machine { @paused = none }
 }
 
 fn Simulation.can_arrive(self, message: Message) -> Bool {
-  (from, to) = message.ends()
-  @is_up(to) and not @cuts.has((from, to))
+  // The desk never stops, and its links can't be cut.
+  match message.ends() {
+    (_, :desk) => true
+    (:desk, :machine(to)) => @is_up(to)
+    (:machine(from), :machine(to)) => @is_up(to) and not @cuts.has((from, to))
+  }
 }
 
 fn Simulation.tick(edit self) {
@@ -194,7 +202,9 @@ fn Simulation.tick(edit self) {
 
 fn Simulation.take_arrivals(edit self) {
   // Nothing reaches a machine that an order has stopped.
-  claim before Cluster.deliver(cluster, id) { old @paused != cluster.wire[id].ends().1 }
+  claim before Cluster.deliver(cluster, id) {
+    if cluster.wire[id].ends().1 is :machine(recipient) { old @paused != recipient }
+  }
 
   claim @cluster.sent_count >= old @cluster.sent_count and @cluster.has_machines_of(old @cluster)
   claim if old @is_calm(old @now - 1) { @is_calm(@now - 1) and @is_ready(:a) and @is_ready(:b) }

@@ -6,21 +6,22 @@ import ./network { Delay, Percent }
 import ./protocol { Decree }
 import ./report
 
-const a: Node = :server(:a)
-const b: Node = :server(:b)
+const a: Machine = :server(:a)
+const b: Machine = :server(:b)
 
 fn Simulation.logged(self) -> List<Text> {
   @cluster.committed.flat_map(decree => decree.batch.entries)
 }
 
 test "the log keeps going whichever machine crashes, and whenever" (seed: u64) {
-  (node, ticks) = (each(a, b, Node.device), each(0..12))
-  simulation = Simulation.play(seed, [:log("pump"), :wait(u32(ticks)), :crash(node), :log("valve")])
+  (machine, ticks) = (each(a, b, Machine.device), each(0..12))
+  simulation =
+    Simulation.play(seed, [:log("pump"), :wait(u32(ticks)), :crash(machine), :log("valve")])
   expect simulation.logged() == ["pump", "valve"] and simulation.is_at_rest()
 }
 
 test "the log keeps going whichever link is cut" (seed: u64) {
-  (one, other) = each((a, b), (a, Node.device), (Node.device, b))
+  (one, other) = each((a, b), (a, Machine.device), (Machine.device, b))
   simulation = Simulation.play(seed, [:log("pump"), :wait(4), :cut(one, other), :log("valve")])
   expect simulation.logged() == ["pump", "valve"] and simulation.is_at_rest()
 }
@@ -191,17 +192,18 @@ test "settling doesn't give up while entries are getting further" {
 }
 
 test "one restart brings back a machine that was crashed twice" {
-  node = each(a, b, Node.device)
-  once = Simulation.play(1, [:crash(node), :log("pump"), :wait(10), :wait(30), :restart(node)])
+  machine = each(a, b, Machine.device)
+  once =
+    Simulation.play(1, [:crash(machine), :log("pump"), :wait(10), :wait(30), :restart(machine)])
   twice = Simulation.play(1, [
-    :crash(node),
+    :crash(machine),
     :log("pump"),
     :wait(10),
-    :crash(node),
+    :crash(machine),
     :wait(30),
-    :restart(node),
+    :restart(machine),
   ])
-  expect twice.is_up(node) and twice.now == once.now
+  expect twice.is_up(machine) and twice.now == once.now
   expect twice.cluster.committed == once.cluster.committed
 }
 
@@ -331,11 +333,11 @@ test "the log moves just when a quorum can talk, whichever machines and links ha
   (a_to_b, a_to_device, b_to_device) = (each(true, false), each(true, false), each(true, false))
   is_reversed = each(true, false)
   var steps = List<Step>()
-  for (node, is_up) in [(a, is_a_up), (b, is_b_up), (Node.device, is_device_up)] {
-    if not is_up { steps.push(:crash(node)) }
+  for (machine, is_up) in [(a, is_a_up), (b, is_b_up), (Machine.device, is_device_up)] {
+    if not is_up { steps.push(:crash(machine)) }
   }
 
-  links = [(a, b, a_to_b), (a, Node.device, a_to_device), (b, Node.device, b_to_device)]
+  links = [(a, b, a_to_b), (a, Machine.device, a_to_device), (b, Machine.device, b_to_device)]
   for (one, other, is_whole) in links {
     if not is_whole {
       steps.push(if is_reversed { :cut(other, one) } else { :cut(one, other) })
@@ -378,13 +380,13 @@ test "healing a link mends that link alone" {
 }
 
 test "a stopped machine hears nothing and does nothing" (seed: u64) {
-  node = each(a, b, Node.device)
-  var simulation = after(seed, [:cut(a, b), :log("pump"), :wait(22), :heal(a, b), :crash(node)])
+  machine = each(a, b, Machine.device)
+  var simulation = after(seed, [:cut(a, b), :log("pump"), :wait(22), :heal(a, b), :crash(machine)])
   before = copy simulation.cluster
   for step in [Step.log("valve"), :wait(5), :cut(a, b), :wait(100)] { simulation.apply(step) }
-  match node {
+  match machine {
     :server(side) => expect simulation.cluster.server(side) == before.server(side)
-    else => expect simulation.cluster.device == before.device
+    :device => expect simulation.cluster.device == before.device
   }
 }
 
@@ -464,7 +466,7 @@ fn Simulation.role(self, side: Side) -> Text {
 test "a follower can take over from a dead leader, and a joining server can't" (seed: u64) {
   var rng = random.new(seed)
   side = each(Side.all)
-  (own, other): (Node, Node) = (:server(side), :server(side.other()))
+  (own, other): (Machine, Machine) = (:server(side), :server(side.other()))
   comeback: Step = each(Step.restart(own), :replace(own))
   var simulation = after(seed, [:crash(own), :log("pump"), :settle, comeback])
   for _ in 0..25 {
@@ -491,7 +493,7 @@ test "a follower that lacks only a later slot is still a follower" {
 
 // These are about replacing a server.
 
-fn Simulation.stages(self) -> List<(Node, Stage)> {
+fn Simulation.stages(self) -> List<(Machine, Stage)> {
   List.filled_by(
     @orders.given.size,
     index => (@orders.given[index], @orders.stage(index, @cluster)),
@@ -559,7 +561,7 @@ fn Simulation.order_events(self) -> List<journal.Event> {
 
 test "a member is stopped just when the log can spare it, whichever machines and links have failed" {
   side = each(Side.all)
-  (own, other): (Node, Node) = (:server(side), :server(side.other()))
+  (own, other): (Machine, Machine) = (:server(side), :server(side.other()))
   needed: List<Step> = [:crash(own), :crash(other), :crash(:device), :cut(other, :device)]
   not_needed: List<Step> = [:cut(a, b), :cut(own, :device)]
   failures = (needed + not_needed).filter(_ => each(false, true))
@@ -787,16 +789,16 @@ test "an order stays failed though its machine gets in, and the next one stops t
 
 test "a crashed server can be replaced at any moment, however many spares fail" (seed: u64) {
   var rng = random.new(seed), simulation = Simulation.new(seed)
-  node = each(a, b)
+  machine = each(a, b)
   for round in 0..10 {
     for _ in 0..rng.between(1, 6) {
       for _ in 0..rng.below(100) { simulation.apply(:log("pump {round}")) }
       simulation.apply(:wait(u32(rng.below(50))))
-      for step in [Step.crash(node), :wait(u32(rng.below(30))), :replace(node)] {
+      for step in [Step.crash(machine), :wait(u32(rng.below(30))), :replace(machine)] {
         simulation.apply(step)
       }
 
-      if rng.below(4) == 0 { simulation.apply(:restart(node)) }
+      if rng.below(4) == 0 { simulation.apply(:restart(machine)) }
     }
 
     simulation.apply(:settle)
@@ -851,7 +853,7 @@ test "a stopped device isn't destroyed with a vote that a member lacks" {
   expect simulation.stages() == [(:device, :waiting)] and not simulation.is_up(:device)
   expect simulation.journal.storage.entries == 1
 
-  for step in [Step.restart(each(b, Node.device)), :log("valve"), :settle] {
+  for step in [Step.restart(each(b, Machine.device)), :log("valve"), :settle] {
     simulation.apply(step)
   }
 
@@ -924,11 +926,11 @@ test "a server is voted out whenever the device is replaced, before or after it 
 }
 
 test "a server's order finishes whenever the device dies and is replaced" (seed: u64) {
-  node = each(a, b)
+  machine = each(a, b)
   for ticks in 0..50 {
-    start: List<Step> = [:log("pump"), :replace(node), :wait(u32(ticks))]
+    start: List<Step> = [:log("pump"), :replace(machine), :wait(u32(ticks))]
     simulation = Simulation.play(seed, start + [:crash(:device), :replace(:device), :log("valve")])
-    expect simulation.stages() == [(node, :done), (:device, :done)]
+    expect simulation.stages() == [(machine, :done), (:device, :done)]
     expect simulation.logged() == ["pump", "valve"] and simulation.is_at_rest()
   }
 }
@@ -948,11 +950,11 @@ test "the servers are replaced in the order given, whatever happens to the devic
   }
 
   simulation = Simulation.play(seed, steps + [:restart(:device)])
-  swapped: List<Node> = simulation.order_events().filter_map(event => {
+  swapped: List<Machine> = simulation.order_events().filter_map(event => {
     if event is :replaced(side) { :server(side) } else { none }
   })
 
-  expect swapped == simulation.orders.given.filter(node => node is :server(_))
+  expect swapped == simulation.orders.given.filter(machine => machine is :server(_))
 }
 
 test "when a new device lets both servers be stopped, the older order takes the next turn" {

@@ -1,10 +1,10 @@
 // Makes up scripts in which machines and links fail and return at random.
 import random
 import ./network { Delay, Percent }
-import ./protocol { Node, Side }
+import ./protocol { Machine, Side }
 import ./script { Step }
 
-const machines: List<Node> = [:server(:a), :server(:b), :device]
+const machines: List<Machine> = [:server(:a), :server(:b), :device]
 const equipment: List<Text> = ["Pump", "Crane", "Valve", "Generator", "Lifeboat", "Compressor"]
 const jobs: List<Text> = ["inspected", "greased", "seal replaced", "pressure tested", "repainted"]
 

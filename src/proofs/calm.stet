@@ -4,7 +4,7 @@ part of simulation
 
 // Nothing that can keep the servers apart has happened.
 spec fn Simulation.is_fair(self) -> Bool {
-  (every node in @orders.waiting { node is not :server(_) })
+  (every machine in @orders.waiting { machine is not :server(_) })
     and @paused is none
     and not @down.has(:server(:a))
     and not @down.has(:server(:b))
