@@ -70,7 +70,7 @@ fn Simulation.advance_orders(edit self) {
   @journal.watch_log(@now, @cluster)
   for machine in copy @orders.waiting {
     // A stop needs a running device, so a later swap gives an older order nothing that it lacked.
-    invariant @paused is none or @paused == old @paused or not @down.has(:device)
+    invariant @stopped is none or @stopped == old @stopped or not @down.has(:device)
 
     match machine {
       :server(side) => @advance_order(if @must_give_way(side) { side.other() } else { side })
@@ -87,7 +87,7 @@ fn Simulation.must_give_way(self, side: Side) -> Bool {
 
 // No server has been stopped while an older order could have stopped the other one.
 spec fn Simulation.respects_age_since(self, before: Simulation) -> Bool {
-  if @paused is some(:server(side)) and @paused != before.paused {
+  if @stopped is some(side) and @stopped != before.stopped {
     not (@orders.is_ahead(side.other(), side) and @could_spare(side.other()))
   }
 }
@@ -125,20 +125,17 @@ fn Simulation.advance_order(edit self, side: Side) {
   claim @keeps_crashes_of(old self)
 
   // An order stops only its own server, and only while the other holds the whole committed log.
-  claim if @paused is some(machine) and machine != old @paused {
-    machine == :server(side) and @cluster.server(side.other()).disk.log == @cluster.committed
+  claim if @stopped is some(each) and each != old @stopped {
+    each == side and @cluster.server(side.other()).disk.log == @cluster.committed
   }
 
-  // It never leaves a member stopped that the log needs.
-  claim if @paused == :server(side) and @cluster.membership().has(side) {
-    @cluster.membership() is :both(_)
-      and not @down.has(:server(side.other()))
-      and not @down.has(:device)
-      and not @cuts.has((:server(side.other()), :device))
+  // It leaves a member stopped only while the other server is a running member.
+  claim if @stopped == side and @cluster.membership().has(side) {
+    @cluster.membership() is :both(_) and not @down.has(:server(side.other()))
   }
 
   // Voted out or not, it's never left stopped while the other runs and can't reach the device.
-  claim if @paused == :server(side) and @is_up(:server(side.other())) {
+  claim if @stopped == side and @is_up(:server(side.other())) {
     not @down.has(:device) and not @cuts.has((:server(side.other()), :device))
   }
 
@@ -151,10 +148,10 @@ fn Simulation.advance_order(edit self, side: Side) {
   if @can_swap(side) {
     @swap(side)
   } else if @should_stop(side) {
-    @paused = :server(side)
+    @stopped = side
     @journal.note(@now, :stopped(side))
   } else if @should_start_again(side) {
-    @paused = none
+    @stopped = none
     @cluster.restart(side)
     @journal.note(@now, :started_again(side))
   }
@@ -167,7 +164,7 @@ fn Simulation.should_stop(self, side: Side) -> Bool {
 }
 
 fn Simulation.should_start_again(self, side: Side) -> Bool {
-  if @paused != :server(side) { return false }
+  if @stopped != side { return false }
   if @cluster.membership().has(side) { return not @has_quorum_without(side) }
 
   // It has been voted out, and the other server can now learn that only from this one.

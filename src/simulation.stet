@@ -15,7 +15,7 @@ pub type Simulation {
   pub readonly orders: Orders,
   network: Network,
   down: Set<Machine> = Set(),  // what the script has crashed
-  paused: Machine? = none,  // the server that an order has stopped, and may start again
+  stopped: Side? = none,  // the server that an order has stopped, and may start again
   cuts: Set<(Machine, Machine)> = Set(),  // each in both directions
 }
   // The journal's storage figures are the device's own, and its peak never falls.
@@ -111,7 +111,7 @@ fn Simulation.apply(edit self, step: Step) {
     :log(entry) => @cluster.write(entry)
     :crash(machine) => {
       @down.add(machine)
-      if @paused == machine { @paused = none }
+      if @is_stopped_by_order(machine) { @stopped = none }
     }
     :restart(machine) => {
       @power_on(machine)
@@ -133,7 +133,11 @@ fn Simulation.apply(edit self, step: Step) {
 }
 
 pub fn Simulation.is_up(self, machine: Machine) -> Bool {
-  not @down.has(machine) and @paused != machine
+  not @down.has(machine) and not @is_stopped_by_order(machine)
+}
+
+fn Simulation.is_stopped_by_order(self, machine: Machine) -> Bool {
+  machine is :server(side) and @stopped == side
 }
 
 // The script has crashed this machine, and in that later cluster it hasn't been replaced.
@@ -154,7 +158,7 @@ spec fn Simulation.keeps_crashes_of(self, before: Simulation) -> Bool {
 
 fn Simulation.power_on(edit self, machine: Machine) {
   _ = @down.swap_remove(machine)
-  if @paused == machine { @paused = none }
+  if @is_stopped_by_order(machine) { @stopped = none }
 }
 
 fn Simulation.can_arrive(self, message: Message) -> Bool {
@@ -203,7 +207,7 @@ fn Simulation.tick(edit self) {
 fn Simulation.take_arrivals(edit self) {
   // Nothing reaches a machine that an order has stopped.
   claim before Cluster.deliver(cluster, id) {
-    if cluster.wire[id].ends().1 is :machine(recipient) { old @paused != recipient }
+    if cluster.wire[id].ends().1 is :machine(:server(side)) { old @stopped != side }
   }
 
   claim @cluster.sent_count >= old @cluster.sent_count and @cluster.has_machines_of(old @cluster)

@@ -5,7 +5,7 @@ part of simulation
 // Nothing that can keep the servers apart has happened.
 spec fn Simulation.is_fair(self) -> Bool {
   (every machine in @orders.waiting { machine is not :server(_) })
-    and @paused is none
+    and @stopped is none
     and not @down.has(:server(:a))
     and not @down.has(:server(:b))
     and not @cuts.has((:server(:a), :server(:b)))
