@@ -2,77 +2,96 @@
 // its server, starts it again or makes the swap.
 part of simulation
 
-pub type Stage = waiting | copying | done | failed
+pub type Stage =
+  | waiting  // for its swap
+  | copying  // its new server doesn't yet hold the slot that lets it in
+  | done
+  | failed  // its new server crashed while copying, and another order was taken
 
+// `number` counts the orders that were taken before this one.
+pub data Order { number: Size, machine: Machine, stage: Stage }
+
+// Each order that wasn't ignored is in one of these lists. A tick looks only at the first.
 pub type Orders {
-  // Both lists have the oldest first.
-  pub readonly given: List<Machine> = [],    // all that weren't ignored
-  pub readonly waiting: List<Machine> = [],  // those that haven't had their swap
-  failed: Set<Size> = Set(),                 // positions in `given`
+  unfinished: List<Order> = [],  // waiting or copying, the oldest first
+  finished: List<Order> = [],    // done or failed
+}
+  // No machine has two unfinished orders.
+  claim every i in 0..@unfinished.size {
+    every j in 0..i { @unfinished[j].machine != @unfinished[i].machine }
+  }
+
+fn Orders.new() -> Orders { Orders {} }
+
+// Returns every order, the oldest first.
+pub fn Orders.all(self) -> List<Order> {
+  (@finished + @unfinished).sorted_by(order => order.number)
 }
 
-pub fn Orders.new() -> Orders { Orders {} }
+pub fn Orders.are_finished(self) -> Bool { @unfinished.is_empty() }
 
 // Takes an order, unless the machine has one that's unfinished. But if that one's new machine has
 // crashed while it's copying, that order fails, and this one is taken.
-pub fn Orders.give(edit self, machine: Machine, is_crashed: Bool, cluster: Cluster) {
-  stage = @latest_stage(machine, cluster)
-  if stage is :copying and is_crashed {
-    @failed.add(@given.find_last_where(each => each == machine) else panic("no order brought it"))
-  } else if stage is not :done {
-    return
-  }
+fn Orders.give(edit self, machine: Machine, is_crashed: Bool) {
+  if is_crashed and @has(machine, :copying) { @set_stage(machine, :failed) }
+  if @unfinished.any(order => order.machine == machine) { return }
 
-  @given.push(machine)
-  @waiting.push(machine)
+  @unfinished.push(Order { number: @finished.size + @unfinished.size, machine, stage: :waiting })
 }
 
-pub fn Orders.mark_swapped(edit self, machine: Machine) {
+// Says whether the machine has an unfinished order at this stage.
+fn Orders.has(self, machine: Machine, stage: Stage) -> Bool {
+  @unfinished.any(order => order.machine == machine and order.stage == stage)
+}
+
+fn Orders.has_waiting(self) -> Bool { @unfinished.any(order => order.stage is :waiting) }
+
+// Moves the machine's unfinished order on.
+fn Orders.set_stage(edit self, machine: Machine, stage: Stage) {
+  proved require stage is not :waiting
+
   // The other orders keep their places.
   claim @is_ahead(:a, :b) == (old @is_ahead(:a, :b) and machine is not :server(_))
   claim @is_ahead(:b, :a) == (old @is_ahead(:b, :a) and machine is not :server(_))
 
-  @waiting.retain(each => each != machine)
+  index = @unfinished.find_where(order => order.machine == machine) else panic("it has no order")
+  @unfinished[index].stage = stage
+  if stage is :done | :failed { @finished.push(@unfinished.remove(index)) }
+}
+
+// Marks an order as done if its new server now holds the slot that lets it in.
+fn Orders.finish_copies(edit self, cluster: Cluster) {
+  for side in Side.all {
+    if @has(:server(side), :copying) and not cluster.server(side).disk.is_new() {
+      @set_stage(:server(side), :done)
+    }
+  }
 }
 
 // Says whether both servers have an order waiting, and the first one's is the older.
-pub fn Orders.is_ahead(self, first: Side, second: Side) -> Bool {
-  @waiting.find(:server(first)) is some(one)
-    and @waiting.find(:server(second)) is some(other)
-    and one < other
-}
-
-pub fn Orders.are_done(self, cluster: Cluster) -> Bool {
-  @waiting.is_empty() and Side.all.all(side => @latest_stage(:server(side), cluster) is :done)
-}
-
-// Returns the stage of the order at this position in `given`.
-pub fn Orders.stage(self, index: Size, cluster: Cluster) -> Stage {
-  if @failed.has(index) { return :failed }
-  machine = @given[index]
-  if @given[index + 1..].has(machine) { :done } else { @latest_stage(machine, cluster) }
-}
-
-fn Orders.latest_stage(self, machine: Machine, cluster: Cluster) -> Stage {
-  if @waiting.has(machine) { return :waiting }
-  if machine is :server(side) and cluster.server(side).disk.is_new() { :copying } else { :done }
+fn Orders.is_ahead(self, first: Side, second: Side) -> Bool {
+  @unfinished.any(one => @unfinished.any(other => {
+    one.number < other.number
+      and (one.machine, one.stage) == (:server(first), :waiting)
+      and (other.machine, other.stage) == (:server(second), :waiting)
+  }))
 }
 
 fn Simulation.advance_orders(edit self) {
-  claim if (old @orders).waiting.is_empty() { identical(self, old self) }
+  claim if not (old @orders).has_waiting() { identical(self, old self) }
   claim @keeps_crashes_of(old self)
   claim if old @is_quiet() { @is_quiet() and @keeps_heartbeats_of(old self) }
   claim @respects_age_since(old self)
 
-  if @orders.waiting.is_empty() { return }
+  if not @orders.has_waiting() { return }
 
   // The timeline shows a change of membership before what an order does about it.
   @journal.watch_log(@now, @cluster)
-  for machine in copy @orders.waiting {
+  for order in @orders.unfinished.filter(each => each.stage is :waiting) {
     // A stop needs a running device, so a later swap gives an older order nothing that it lacked.
     invariant @stopped is none or @stopped == old @stopped or not @down.has(:device)
 
-    match machine {
+    match order.machine {
       :server(side) => @advance_order(if @must_give_way(side) { side.other() } else { side })
       :device => @advance_device_order()
     }
@@ -108,7 +127,7 @@ fn Simulation.advance_device_order(edit self) {
   claim if old @cluster.has_saved_votes() {
     @cluster.device_generation == old @cluster.device_generation + 1
       and @is_up(:device)
-      and not @orders.waiting.has(:device)
+      and not @orders.has(:device, :waiting)
   } else {
     identical(self, old self)
   }
@@ -118,7 +137,7 @@ fn Simulation.advance_device_order(edit self) {
   @cluster.replace_device()
   @journal.note_new_device(@now)
   @power_on(:device)
-  @orders.mark_swapped(:device)
+  @orders.set_stage(:device, :done)
 }
 
 fn Simulation.advance_order(edit self, side: Side) {
@@ -193,6 +212,6 @@ fn Simulation.swap(edit self, side: Side) {
 
   @cluster.replace(side)
   @power_on(:server(side))
-  @orders.mark_swapped(:server(side))
+  @orders.set_stage(:server(side), :copying)
   @journal.note(@now, :replaced(side))
 }

@@ -3,14 +3,15 @@ import printf
 import ./journal { Event, Storage }
 import ./protocol { Batch, Decree, Membership, Side }
 import ./script
-import ./simulation { Simulation }
+import ./simulation { Order, Simulation }
 
 pub fn render(run: Simulation) -> Text { [timeline(run), brief(run), device(run)].join("\n") }
 
 // The sections that say where a run ended up.
 pub fn brief(run: Simulation) -> Text {
   var sections: List<Text> = [log(run), memberships(run), servers(run)]
-  if not run.orders.given.is_empty() { sections.push(replacements(run)) }
+  orders = run.orders.all()
+  if not orders.is_empty() { sections.push(replacements(orders)) }
   sections.join("\n")
 }
 
@@ -109,10 +110,10 @@ fn servers(run: Simulation) -> Text {
   text
 }
 
-fn replacements(run: Simulation) -> Text {
+fn replacements(orders: [Order]) -> Text {
   var text = "Replacements\n"
-  for index, machine in run.orders.given {
-    text.add("  {script.name(machine)}: {run.orders.stage(index, run.cluster).name}\n")
+  for order in orders {
+    text.add("  {script.name(order.machine)}: {order.stage.name}\n")
   }
 
   text

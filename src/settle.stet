@@ -47,7 +47,7 @@ fn Simulation.is_at_rest(self) -> Bool {
   leader = membership.leader()
   can_reach_peer = @is_up(:server(leader.other())) and not @cuts.has((:server(:a), :server(:b)))
   @cluster.desk.offer() is none
-    and @orders.are_done(@cluster)
+    and @orders.are_finished()
     and @is_up(:server(leader))
     and membership.has(leader.other()) == can_reach_peer
     and Side.all.all(side => not membership.has(side) or @is_member_at_rest(side))

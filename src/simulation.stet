@@ -117,7 +117,7 @@ fn Simulation.apply(edit self, step: Step) {
       @power_on(machine)
       if machine is :server(side) { @cluster.restart(side) }
     }
-    :replace(machine) => @orders.give(machine, @down.has(machine), @cluster)
+    :replace(machine) => @orders.give(machine, @down.has(machine))
     :cut(one, other) => @cuts.extend([(one, other), (other, one)])
     :heal(one, other) => @cuts.retain(link => link != (one, other) and link != (other, one))
     :loss(percent) => @network.loss = percent
@@ -181,6 +181,7 @@ fn Simulation.tick(edit self) {
   // server has learned before it can act on that.
   @advance_orders()
   @take_arrivals()
+  @orders.finish_copies(@cluster)
   @advance_orders()
   spec heard = self
   @give_turn(:a)

@@ -494,10 +494,7 @@ test "a follower that lacks only a later slot is still a follower" {
 // These are about replacing a server.
 
 fn Simulation.stages(self) -> List<(Machine, Stage)> {
-  List.filled_by(
-    @orders.given.size,
-    index => (@orders.given[index], @orders.stage(index, @cluster)),
-  )
+  @orders.all().map(order => (order.machine, order.stage))
 }
 
 test "an order goes ahead only as time passes, and takes no slot" {
@@ -954,7 +951,8 @@ test "the servers are replaced in the order given, whatever happens to the devic
     if event is :replaced(side) { :server(side) } else { none }
   })
 
-  expect swapped == simulation.orders.given.filter(machine => machine is :server(_))
+  given = simulation.orders.all().map(order => order.machine)
+  expect swapped == given.filter(machine => machine is :server(_))
 }
 
 test "when a new device lets both servers be stopped, the older order takes the next turn" {

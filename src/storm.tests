@@ -16,8 +16,8 @@ test "after any storm, both servers hold every entry, and the device holds none"
   }
 
   expect run.journal.storage == Storage {} and run.journal.peak.entries <= 4
-  expect run.orders.are_done(run.cluster)
-  expect run.cluster.a.disk.generation + run.cluster.b.disk.generation == run.orders.given.size
+  expect run.orders.are_finished()
+  expect run.cluster.a.disk.generation + run.cluster.b.disk.generation == run.orders.all().size
 }
 
 test "any storm ends well, though the device is ordered replaced after each wait" (seed: u64) {
@@ -34,8 +34,8 @@ test "any storm ends well, though the device is ordered replaced after each wait
     expect server.disk.membership() is :both(_)
   }
 
-  expect run.journal.storage == Storage {} and run.orders.are_done(run.cluster)
-  expect run.cluster.device_generation == run.orders.given.count(node => node is :device)
+  expect run.journal.storage == Storage {} and run.orders.are_finished()
+  expect run.cluster.device_generation == run.orders.all().count(order => order.machine is :device)
 }
 
 test "a made-up script has as many failures as were asked for" (seed: u64, failures: u8) {

@@ -4,7 +4,7 @@ part of simulation
 
 // Nothing that can keep the servers apart has happened.
 spec fn Simulation.is_fair(self) -> Bool {
-  (every machine in @orders.waiting { machine is not :server(_) })
+  (every order in @orders.unfinished { order.machine is not :server(_) })
     and @stopped is none
     and not @down.has(:server(:a))
     and not @down.has(:server(:b))
