@@ -16,9 +16,13 @@ pub type Orders {
   unfinished: List<Order> = [],  // waiting or copying, the oldest first
   finished: List<Order> = [],    // done or failed
 }
-  // No machine has two unfinished orders.
+  // The unfinished orders are in order of age, and no machine has two.
+  claim every order in @unfinished { order.number < @finished.size + @unfinished.size }
   claim every i in 0..@unfinished.size {
-    every j in 0..i { @unfinished[j].machine != @unfinished[i].machine }
+    every j in 0..i {
+      @unfinished[j].number < @unfinished[i].number
+        and @unfinished[j].machine != @unfinished[i].machine
+    }
   }
 
 fn Orders.new() -> Orders { Orders {} }
@@ -61,20 +65,17 @@ fn Orders.set_stage(edit self, machine: Machine, stage: Stage) {
 
 // Marks an order as done if its new server now holds the slot that lets it in.
 fn Orders.finish_copies(edit self, cluster: Cluster) {
-  for side in Side.all {
-    if @has(:server(side), :copying) and not cluster.server(side).disk.is_new() {
-      @set_stage(:server(side), :done)
-    }
+  claim every order in @unfinished { (old @unfinished).has(order) }
+
+  while @unfinished.first_where(order => order.has_copied(cluster)) is some(order) {
+    invariant every left in @unfinished { (old @unfinished).has(left) }
+
+    @set_stage(order.machine, :done)
   }
 }
 
-// Says whether both servers have an order waiting, and the first one's is the older.
-fn Orders.is_ahead(self, first: Side, second: Side) -> Bool {
-  @unfinished.any(one => @unfinished.any(other => {
-    one.number < other.number
-      and (one.machine, one.stage) == (:server(first), :waiting)
-      and (other.machine, other.stage) == (:server(second), :waiting)
-  }))
+fn Order.has_copied(self, cluster: Cluster) -> Bool {
+  @stage is :copying and @machine is :server(side) and not cluster.server(side).disk.is_new()
 }
 
 fn Simulation.advance_orders(edit self) {
@@ -87,21 +88,35 @@ fn Simulation.advance_orders(edit self) {
 
   // The timeline shows a change of membership before what an order does about it.
   @journal.watch_log(@now, @cluster)
-  for order in @orders.unfinished.filter(each => each.stage is :waiting) {
+  var first_number: Size = 0
+  while @next_turn(first_number) is some(order) {
     // A stop needs a running device, so a later swap gives an older order nothing that it lacked.
     invariant @stopped is none or @stopped == old @stopped or not @down.has(:device)
 
     match order.machine {
-      :server(side) => @advance_order(if @must_give_way(side) { side.other() } else { side })
+      :server(side) => @advance_server_order(side)
       :device => @advance_device_order()
     }
+
+    first_number = order.number + 1
   }
 }
 
-// Says whether an older order could stop its server too. That one has had its turn, but the device
-// may have been swapped since.
-fn Simulation.must_give_way(self, side: Side) -> Bool {
-  @should_stop(side) and @should_stop(side.other()) and @orders.is_ahead(side.other(), side)
+// Returns the order that goes next, when those before this number have had a turn.
+//
+// The waiting orders go by age. If the next could stop its server, but so could an older one, the
+// turns go back to that one. That happens when the device has been swapped since its turn.
+fn Simulation.next_turn(self, first_number: Size) -> Order? {
+  next = try @orders.unfinished.first_where(order => {
+    order.stage is :waiting and order.number >= first_number
+  })
+
+  older = @orders.unfinished.first_where(order => order.number < next.number and @could_stop(order))
+  if older is not none and @could_stop(next) { older } else { next }
+}
+
+fn Simulation.could_stop(self, order: Order) -> Bool {
+  order.stage is :waiting and order.machine is :server(side) and @should_stop(side)
 }
 
 // No server has been stopped while an older order could have stopped the other one.
@@ -109,6 +124,15 @@ spec fn Simulation.respects_age_since(self, before: Simulation) -> Bool {
   if @stopped is some(side) and @stopped != before.stopped {
     not (@orders.is_ahead(side.other(), side) and @could_spare(side.other()))
   }
+}
+
+// Both servers have an order waiting, and the first one's is the older.
+spec fn Orders.is_ahead(self, first: Side, second: Side) -> Bool {
+  @place_of(first) is some(one) and @place_of(second) is some(other) and one < other
+}
+
+spec fn Orders.place_of(self, side: Side) -> Int? {
+  @unfinished.find_where(order => order.machine == :server(side) and order.stage is :waiting)
 }
 
 // The log could spare this server, if no order had stopped the other.
@@ -140,7 +164,7 @@ fn Simulation.advance_device_order(edit self) {
   @orders.set_stage(:device, :done)
 }
 
-fn Simulation.advance_order(edit self, side: Side) {
+fn Simulation.advance_server_order(edit self, side: Side) {
   claim @keeps_crashes_of(old self)
 
   // An order stops only its own server, and only while the other holds the whole committed log.
