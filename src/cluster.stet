@@ -6,7 +6,7 @@ import ./moves
 import ./protocol { Ballot, Decree, Generation, Membership, Message, Note, Side }
 import ./safety { History, World }
 import ./server { Duty, Input, Server }
-import ./storage
+import ./proofs/storage_bound
 
 pub type Cluster {
   pub readonly a: Server,
@@ -26,9 +26,9 @@ pub type Cluster {
   claim @world().was_written(@a.offer()) and @world().was_written(@b.offer())
   claim @desk.confirmed <= moves.entry_count(@committed, @committed.size)
   claim every _, message in @wire { @world().bears_out(message) }
-  claim storage.knows_peer_is_level(@a.disk) and storage.knows_peer_is_level(@b.disk)
-  claim every _, message in @wire { storage.spares_device(message) }
-  claim storage.entries_in(@device.cells[1]) == 0
+  claim storage_bound.knows_peer_is_level(@a.disk) and storage_bound.knows_peer_is_level(@b.disk)
+  claim every _, message in @wire { storage_bound.spares_device(message) }
+  claim storage_bound.entries_in(@device.cells[1]) == 0
   claim every id, _ in @wire { id < @sent_count }
 
   // The servers and the device never disagree about a slot.
@@ -54,7 +54,7 @@ pub type Cluster {
   }
 
   // The device never holds more than four entries.
-  claim storage.entries_held(@device) <= 4
+  claim storage_bound.entries_held(@device) <= 4
 
 spec fn keeps_votes(before: Device, after: Device) -> Bool {
   every slot in after.forgotten..before.forgotten + 2 {
@@ -106,7 +106,8 @@ pub spec fn Cluster.leaves_device_alone(self) -> Bool {
     and @b.disk.device_asked == 0
     and @silence(:a) < 20
     and @silence(:b) < 20
-    and (@device == Device.new() or (@device_generation > 0 and storage.votes_held(@device) == 0))
+    and (@device == Device.new()
+      or (@device_generation > 0 and storage_bound.votes_held(@device) == 0))
     and every _, message in @wire { message is not :to_device(_, _, _) }
 }
 
@@ -233,7 +234,7 @@ pub fn Cluster.replace_device(edit self) {
     device_generation: @device_generation,
   })
 
-  claim @device_generation == old @device_generation + 1 and storage.votes_held(@device) == 0
+  claim @device_generation == old @device_generation + 1 and storage_bound.votes_held(@device) == 0
 
   // The new device has room for the open slot, and would vote there for the servers' latest ballot.
   claim 0 <= @committed.size - @device.forgotten < 2
@@ -284,7 +285,7 @@ pub fn Cluster.discard(edit self, id: Size) { _ = @wire.swap_remove(id) }
 
 fn Cluster.step_server(edit self, side: Side, input: Input) {
   proved require @world().may_give(side, input)
-  proved require if input is :message(message) { storage.spares_device(message) }
+  proved require if input is :message(message) { storage_bound.spares_device(message) }
   claim if input is :restart {
     @server(side).is_fresh() and @server(side).disk == (old self).server(side).disk
   }
@@ -328,7 +329,7 @@ fn Cluster.step_server(edit self, side: Side, input: Input) {
 
 fn Cluster.step_device(edit self, from: Side, released: Size, note: Note) {
   proved require @world().bears_out(:to_device(from, released, note))
-  proved require storage.clears_the_way(released, note)
+  proved require storage_bound.clears_the_way(released, note)
 
   spec before = @world()
   answer = @device.receive(released, note)
@@ -347,7 +348,7 @@ fn Cluster.step_device(edit self, from: Side, released: Size, note: Note) {
 }
 
 fn Cluster.send(edit self, take message: Message) {
-  proved require @world().bears_out(message) and storage.spares_device(message)
+  proved require @world().bears_out(message) and storage_bound.spares_device(message)
 
   @wire[@sent_count] = message
   @sent_count += 1

@@ -1,7 +1,7 @@
 // The auxiliary voter. It never speaks first, has no clock, and saves its state before it answers.
 import ./moves
 import ./protocol { Ballot, Decree, Note }
-import ./storage
+import ./proofs/storage_bound
 
 // One slot for the entries that a failure left unfinished, and one for the smaller membership.
 pub const capacity = 2
@@ -29,8 +29,9 @@ pub fn Device.starting_at(slot: Size, first: Ballot, second: Ballot) -> Device {
 pub fn Device.receive(edit self, released: Size, note: Note) -> Note {
   claim moves.is_device_move(old self, self, released, note)
   claim moves.device_may_send(self, result)
-  claim if storage.entries_in((old @cells)[1]) == 0 and storage.clears_the_way(released, note) {
-    storage.entries_in(@cells[1]) == 0
+  claim if storage_bound.entries_in((old @cells)[1]) == 0
+      and storage_bound.clears_the_way(released, note) {
+    storage_bound.entries_in(@cells[1]) == 0
   }
 
   @forget_below(released)

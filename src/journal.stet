@@ -3,7 +3,7 @@ import ./cluster { Cluster }
 import ./device { Device }
 import ./protocol { Membership, Message, Side }
 import ./script { Step }
-import ./storage
+import ./proofs/storage_bound
 
 pub type Event =
   | fault(Step)
@@ -21,9 +21,9 @@ pub type Event =
 pub data Storage { votes: Size = 0, entries: Size = 0, text_bytes: Size = 0 }
 
 pub spec fn Storage.measures(self, device: Device) -> Bool {
-  @votes == storage.votes_held(device)
-    and @entries == storage.entries_held(device)
-    and @text_bytes == storage.bytes_held(device)
+  @votes == storage_bound.votes_held(device)
+    and @entries == storage_bound.entries_held(device)
+    and @text_bytes == storage_bound.bytes_held(device)
 }
 
 pub spec fn Storage.covers(self, other: Storage) -> Bool {
@@ -31,9 +31,9 @@ pub spec fn Storage.covers(self, other: Storage) -> Bool {
 }
 
 pub spec fn Storage.has_room_for(self, device: Device) -> Bool {
-  @votes >= storage.votes_held(device)
-    and @entries >= storage.entries_held(device)
-    and @text_bytes >= storage.bytes_held(device)
+  @votes >= storage_bound.votes_held(device)
+    and @entries >= storage_bound.entries_held(device)
+    and @text_bytes >= storage_bound.bytes_held(device)
 }
 
 pub type Journal {

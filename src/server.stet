@@ -4,7 +4,7 @@
 // disk is saved before that message leaves.
 import ./moves
 import ./protocol { Ballot, Batch, Decree, Generation, Membership, Message, Note, Proposal, Side }
-import ./storage
+import ./proofs/storage_bound
 
 // A peer that has been silent for this long is unresponsive.
 pub const patience_ticks = 20
@@ -152,10 +152,10 @@ pub fn Server.react(edit self, input: Input) -> Message? {
   claim if input is :duty(:update_peer) { result is some(:to_peer(to, _, _, _)) and to != @side }
 
   // It never asks the device to hold a second batch.
-  claim if storage.knows_peer_is_level(old @disk)
-      and (if input is :message(heard) { storage.spares_device(heard) }) {
-    storage.knows_peer_is_level(@disk)
-      and (if result is some(message) { storage.spares_device(message) })
+  claim if storage_bound.knows_peer_is_level(old @disk)
+      and (if input is :message(heard) { storage_bound.spares_device(heard) }) {
+    storage_bound.knows_peer_is_level(@disk)
+      and (if result is some(message) { storage_bound.spares_device(message) })
   }
 
   match input {

@@ -3,9 +3,9 @@
 //
 // A server asks for a vote on entries only when both servers have saved every earlier slot, so the
 // same message lets the device forget those. Entries therefore always land in its first cell.
-import ./device { Cell, Device }
-import ./protocol { Message, Note }
-import ./server { Disk }
+import ../device { Cell, Device }
+import ../protocol { Message, Note }
+import ../server { Disk }
 
 pub spec fn entries_in(cell: Cell) -> Int {
   if cell is :voted(decree) { decree.batch.entries.size } else { 0 }
