@@ -6,7 +6,7 @@ import ./script { Step }
 import ./proofs/storage_bound
 
 pub type Event =
-  | fault(Step)
+  | scripted(Step)  // any step but `log`, `wait` and `settle`
   | lost_peer(Side)
   | device_voted(slot: Size)
   | device_forgot(slot: Size)
@@ -86,30 +86,38 @@ pub fn Journal.note_new_device(edit self, now: Size) {
   @storage = Storage {}
 }
 
-// To miss no peak, this has to be called after every message that the device gets.
-pub fn Journal.watch_device(edit self, now: Size, device: Device) {
-  claim @storage.measures(device)
-  claim @peak.votes == max(old @peak.votes, @storage.votes)
-  claim @peak.entries == max(old @peak.entries, @storage.entries)
-  claim @peak.text_bytes == max(old @peak.text_bytes, @storage.text_bytes)
-
+// Adds to the timeline the votes that the device has forgotten or cast since the last look.
+pub fn Journal.watch_votes(edit self, now: Size, device: Device) {
   for slot in copy @voted_slots {
     if device.vote(slot) is none { @note(now, :device_forgot(slot)) }
   }
 
   var voted_slots = List<Size>()
-  @storage = Storage {}
   for index, cell in device.cells {
-    :voted(decree) = cell else continue
+    if cell is not :voted(_) { continue }
     slot = Size(device.forgotten + index)
     if not @voted_slots.has(slot) { @note(now, :device_voted(slot)) }
     voted_slots.push(slot)
+  }
+
+  @voted_slots = voted_slots
+}
+
+// To miss no peak, this has to be called after every message that the device gets.
+pub fn Journal.measure_storage(edit self, device: Device) {
+  claim @storage.measures(device)
+  claim @peak.votes == max(old @peak.votes, @storage.votes)
+  claim @peak.entries == max(old @peak.entries, @storage.entries)
+  claim @peak.text_bytes == max(old @peak.text_bytes, @storage.text_bytes)
+
+  @storage = Storage {}
+  for cell in device.cells {
+    :voted(decree) = cell else continue
     @storage.votes += 1
     @storage.entries += decree.batch.entries.size
     @storage.text_bytes += decree.batch.entries.sum(entry => entry.size)
   }
 
-  @voted_slots = voted_slots
   @peak = Storage {
     votes: max(@peak.votes, @storage.votes),
     entries: max(@peak.entries, @storage.entries),

@@ -27,7 +27,7 @@ fn timeline(run: Simulation) -> Text {
 
 fn narrate(event: Event, committed: [Decree]) -> Text {
   match event {
-    :fault(step) => "> {script.line_of(step)}"
+    :scripted(step) => "> {script.line_of(step)}"
     :lost_peer(side) => "{side.label} finds {side.other().label} unresponsive"
     :device_voted(slot) => "the device votes in slot {slot}, for {summary(committed[slot])}"
     :device_forgot(slot) => "the device forgets slot {slot}"

@@ -106,7 +106,7 @@ fn Simulation.apply(edit self, step: Step) {
 
   claim if old @is_calm(old @now) and is_harmless(step) { @is_calm(@now) }
 
-  if step is not (:log(_) | :wait(_) | :settle) { @journal.note(@now, :fault(step)) }
+  if step is not (:log(_) | :wait(_) | :settle) { @journal.note(@now, :scripted(step)) }
   match step {
     :log(entry) => @cluster.write(entry)
     :crash(machine) => {
@@ -282,5 +282,8 @@ fn Simulation.deliver(edit self, id: Size) {
   is_for_device = @cluster.wire[id] is :to_device(_, _, _)
   @journal.count_delivery(@cluster.wire[id])
   @cluster.deliver(id)
-  if is_for_device { @journal.watch_device(@now, @cluster.device) }
+  if is_for_device {
+    @journal.watch_votes(@now, @cluster.device)
+    @journal.measure_storage(@cluster.device)
+  }
 }
