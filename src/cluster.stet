@@ -146,6 +146,9 @@ pub fn Cluster.membership(self) -> Membership {
   protocol.membership_at(@committed, @committed.size)
 }
 
+// Says whether a server has been let in, but hasn't learned that. Only an onlooker can tell, and
+// only the report asks. Unlike `Disk.is_copying`, it applies to an old machine that returns too,
+// and it doesn't apply to a new one that's still out.
 pub fn Cluster.is_joining(self, side: Side) -> Bool {
   // It's a member, and doesn't yet hold every slot that let it in.
   claim result
@@ -187,7 +190,7 @@ pub fn Cluster.replace(edit self, side: Side) {
   // The other server keeps the whole committed log, and the new machine has none of it.
   claim @committed == old @committed and @server(side.other()).disk.log == @committed
   claim @server(side).disk.log.is_empty() and @server(side).is_fresh()
-  claim not @membership().has(side) and @server(side).disk.joins_from == @committed.size
+  claim not @membership().has(side) and @server(side).disk.copying_since == @committed.size
   claim @generation(side) == old @generation(side) + 1
   claim @generation(side.other()) == old @generation(side.other())
 
@@ -291,7 +294,7 @@ fn Cluster.step_server(edit self, side: Side, input: Input) {
   }
 
   // Nothing that a new machine does commits a slot.
-  claim if (old self).server(side).disk.joins_from is not none { @committed == old @committed }
+  claim if (old self).server(side).disk.copying_since is not none { @committed == old @committed }
 
   // What the simulation needs to know to follow the heartbeats.
   claim @keeps_wire_of(old self) and @device == old @device

@@ -447,7 +447,7 @@ type Adversary {
 }
 
 // Says whether the server is a new machine that lacks the slot that lets it in.
-fn Adversary.is_new(self, side: Side) -> Bool {
+fn Adversary.is_copying(self, side: Side) -> Bool {
   start = @swapped_at[Int(side)] else return false
   log = @cluster.server(side).disk.log
   log.size <= start or log[start..].all(decree => decree.membership == :alone(side.other()))
@@ -457,7 +457,7 @@ fn Adversary.swap(edit self, side: Side) {
   if not @cluster.server(side.other()).is_sole_member() { return }
 
   // Mostly leaves a new machine time to get in.
-  if @is_new(side) and @rng.below(20) > 0 { return }
+  if @is_copying(side) and @rng.below(20) > 0 { return }
 
   @cluster.replace(side)
   expect @cluster.server(side).disk.log.is_empty()
@@ -489,7 +489,7 @@ fn Adversary.step(edit self) {
   if @swaps_device and @rng.below(10) == 0 { @swap_device() }
 
   before = copy @cluster
-  newcomers = Side.all.filter(each => @is_new(each))
+  newcomers = Side.all.filter(each => @is_copying(each))
   side = Side.all[@rng.below(2)]
   match @rng.below(100) {
     0 => {
@@ -525,7 +525,7 @@ fn Adversary.step(edit self) {
   check_device(before, @cluster)
   check_members(before, @cluster)
   for newcomer in newcomers { check_newcomer(before, @cluster, newcomer) }
-  expect Side.all.all(each => @cluster.server(each).disk.is_new() == @is_new(each))
+  expect Side.all.all(each => @cluster.server(each).disk.is_copying() == @is_copying(each))
 }
 
 // Mostly picks a recent message, so that ballots finish, but any message ever sent may turn up.
@@ -634,7 +634,7 @@ test "after any order of events, a member can carry on with just the device" (se
   // It has to wait if it was voted out, or was let back in but never told.
   if latest_members(cluster.committed).has(side)
       and cluster.server(side).disk.membership().has(side)
-      and not cluster.server(side).disk.is_new() {
+      and not cluster.server(side).disk.is_copying() {
     expect latest_members(cluster.committed) == [side]
     expect cluster.entries_of(side) == cluster.desk.entries
   }

@@ -50,15 +50,15 @@ pub spec fn is_server_move(
 // the one that it was put in to copy.
 pub spec fn is_same_machine(before: Disk, after: Disk) -> Bool {
   has_joined =
-    before.joins_from is some(first) and after.joins_from is none and after.log.size > first
+    before.copying_since is some(first) and after.copying_since is none and after.log.size > first
   after.generation == before.generation
     and after.peer_generation == before.peer_generation
-    and (after.joins_from == before.joins_from or has_joined)
+    and (after.copying_since == before.copying_since or has_joined)
 }
 
 // A server that has saved that it's the only member gets a blank peer.
 pub spec fn replaces_peer(side: Side, before: Disk, after: Disk, blank: Disk) -> Bool {
-  before.joins_from is none
+  before.copying_since is none
     and voters(before.log, before.log.size) == :alone(side)
     and after == Disk { ..before, peer_saved: 0, peer_generation: after.peer_generation }
     and after.peer_generation == before.peer_generation + 1
@@ -67,7 +67,7 @@ pub spec fn replaces_peer(side: Side, before: Disk, after: Disk, blank: Disk) ->
     and blank.peer_saved == 0
     and blank.generation == after.peer_generation
     and blank.peer_generation == before.generation
-    and blank.joins_from is some(first)
+    and blank.copying_since is some(first)
     and first == before.log.size
 }
 
@@ -83,7 +83,7 @@ pub spec fn proposes(side: Side, before: Disk, after: Disk, note: Note, offer: B
   some(new) = after.proposal else return false
   membership = voters(before.log, before.log.size)
   if after.log != before.log or membership is :alone(_) { return false }
-  if before.joins_from is not none { return false }
+  if before.copying_since is not none { return false }
   if new.ballot != before.promised or after.promised != before.promised { return false }
   if before.proposal is some(own) and own.ballot >= new.ballot { return false }
   if new.ballot == 0 {
@@ -123,7 +123,7 @@ spec fn opens_slot(after: Disk) -> Bool { after.promised == 0 and after.proposal
 
 pub spec fn votes(before: Disk, after: Disk, note: Note) -> Bool {
   :accept(slot, proposal) = note else return false
-  before.joins_from is none
+  before.copying_since is none
     and slot == before.log.size
     and proposal.ballot >= before.promised
     and after.log == before.log + [proposal.decree]
@@ -139,7 +139,7 @@ pub spec fn learns(before: Disk, after: Disk, note: Note) -> Bool {
 
 pub spec fn decides_alone(side: Side, before: Disk, after: Disk, offer: Batch?) -> Bool {
   some(decree) = after.log.last() else return false
-  before.joins_from is none
+  before.copying_since is none
     and voters(before.log, before.log.size) == :alone(side)
     and after.log == before.log + [decree]
     and is_free_choice(side, before, offer, decree)
@@ -158,7 +158,7 @@ pub spec fn server_may_send(side: Side, disk: Disk, message: Message) -> Bool {
     :to_device(from, released, note) => {
       is_alone = voters(disk.log, disk.log.size) == :alone(side)
       from == side
-        and disk.joins_from is none
+        and disk.copying_since is none
         and released <= disk.log.size
         and (is_alone or released <= disk.peer_saved)
         and is_on_disk(disk, note)
@@ -171,13 +171,13 @@ pub spec fn server_may_send(side: Side, disk: Disk, message: Message) -> Bool {
 spec fn is_on_disk(disk: Disk, note: Note) -> Bool {
   match note {
     :promise(slot, ballot, earlier) => {
-      disk.joins_from is none
+      disk.copying_since is none
         and slot == disk.log.size
         and ballot == disk.promised
         and earlier == disk.proposal
     }
     :prepare(slot, ballot) => {
-      disk.joins_from is none and slot == disk.log.size and ballot == disk.promised
+      disk.copying_since is none and slot == disk.log.size and ballot == disk.promised
     }
     :accept(slot, proposal) => slot == disk.log.size and disk.proposal == proposal
     :outcome(slot, decrees) => is_excerpt(disk.log, slot, decrees)

@@ -75,7 +75,7 @@ fn Orders.finish_copies(edit self, cluster: Cluster) {
 }
 
 fn Order.has_copied(self, cluster: Cluster) -> Bool {
-  @stage is :copying and @machine is :server(side) and not cluster.server(side).disk.is_new()
+  @stage is :copying and @machine is :server(side) and not cluster.server(side).disk.is_copying()
 }
 
 fn Simulation.advance_orders(edit self) {

@@ -34,7 +34,9 @@ spec fn World.saved(self, side: Side) -> Int { @disk(side).log.size }
 
 // The server will never vote in a slot below this one. A new machine takes no part in the slots
 // that were committed before it came, so it can't break a promise that the old one made.
-spec fn World.passed(self, side: Side) -> Int { max(@saved(side), @disk(side).joins_from else 0) }
+spec fn World.passed(self, side: Side) -> Int {
+  max(@saved(side), @disk(side).copying_since else 0)
+}
 
 spec fn World.is_member(self, side: Side) -> Bool { voters(@committed, @committed.size).has(side) }
 
@@ -89,7 +91,7 @@ spec fn World.server_is_sound(self, side: Side) -> Bool {
   disk.log.is_prefix_of(@committed)
     and disk.peer_saved <= @saved(side.other())
     and disk.peer_generation == @disk(side.other()).generation
-    and (if disk.joins_from is some(first) { @newcomer_is_sound(side, first) })
+    and (if disk.copying_since is some(first) { @newcomer_is_sound(side, first) })
     and (not @is_member(side) or disk.log.size >= @committed.size - 1)
     and if disk.proposal is some(proposal) {
       proposal.ballot <= disk.promised
@@ -99,7 +101,7 @@ spec fn World.server_is_sound(self, side: Side) -> Bool {
 
 // A new machine came while the other server was alone, and that server has all that it lacks.
 spec fn World.newcomer_is_sound(self, side: Side, first: Int) -> Bool {
-  @disk(side.other()).joins_from is none
+  @disk(side.other()).copying_since is none
     and first <= @saved(side.other())
     and voters(@committed, first) == :alone(side.other())
     and (not @is_member(side) or first <= @saved(side))

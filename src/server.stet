@@ -28,9 +28,10 @@ pub data Disk {
   device_asked: Size = 0,      // this server has asked the device only about slots below this one
   generation: Generation = 0,
   peer_generation: Generation = 0,
-  // A new machine is let in by this slot or a later one, since the earlier slots speak of the old
-  // machine. This is none once it holds the slot that lets it in.
-  joins_from: Size? = none,
+  // On a new machine, the slot that was open at its swap. It's let in by this slot or a later one,
+  // since the earlier slots speak of the old machine. This is none once it holds the slot that lets
+  // it in.
+  copying_since: Size? = none,
 }
 
 // What a crash wipes out.
@@ -59,12 +60,14 @@ pub fn Disk.promised_in(self, slot: Size) -> Ballot {
   if slot == @log.size { @promised } else { 0 }
 }
 
-pub fn Disk.is_new(self) -> Bool { @joins_from is not none }
+// Says whether this is a new machine, from its swap until it holds the slot that first lets it in.
+// The machine knows that itself, and casts no vote meanwhile. Compare `Cluster.is_joining`.
+pub fn Disk.is_copying(self) -> Bool { @copying_since is not none }
 
 // Says whether the server has saved that it's the only member. A new machine may have copied as far
 // as a slot that says so, but that was said of the old one.
 pub fn Server.is_sole_member(self) -> Bool {
-  not @disk.is_new() and @disk.membership() == :alone(@side)
+  not @disk.is_copying() and @disk.membership() == :alone(@side)
 }
 
 // Gives up on the peer's machine and all that it said, and returns the blank one that replaces it.
@@ -74,7 +77,7 @@ pub fn Server.replace_peer(edit self) -> Server {
   disk = Disk {
     generation: @disk.peer_generation,
     peer_generation: @disk.generation,
-    joins_from: @disk.log.size,
+    copying_since: @disk.log.size,
   }
 
   Server { side: @side.other(), disk, memory: Memory {} }
@@ -112,7 +115,7 @@ pub fn Server.react(edit self, input: Input) -> Message? {
   claim if input is :restart { @is_fresh() and @disk == old @disk and result is none }
 
   // A new machine only copies what has been decided, and says how much it has.
-  claim if (old @disk).joins_from is not none {
+  claim if (old @disk).copying_since is not none {
     (@disk == Disk { ..old @disk, peer_saved: @disk.peer_saved }
         or moves.learns(old @disk, @disk, moves.note_in(input)))
       and match input {
@@ -122,9 +125,9 @@ pub fn Server.react(edit self, input: Input) -> Message? {
       }
   }
 
-  // It's new until just when it gets a slot that lets it in.
-  claim if (old @disk).joins_from is some(first) {
-    (@disk.joins_from is none) == any slot in max(first, old @disk.log.size)..@disk.log.size {
+  // It's copying until just when it gets a slot that lets it in.
+  claim if (old @disk).copying_since is some(first) {
+    (@disk.copying_since is none) == any slot in max(first, old @disk.log.size)..@disk.log.size {
       @disk.log[slot].membership.has(@side)
     }
   }
@@ -180,7 +183,7 @@ fn Server.perform(edit self, duty: Duty) -> Message? {
       if @hears_peer() { @memory.silence += 1 }
       none
     }
-    :drive | :release_device if @disk.is_new() => none
+    :drive | :release_device if @disk.is_copying() => none
     :drive => @drive()
     :update_peer => @to_peer(@news())
     :release_device => @release_device()
@@ -190,7 +193,7 @@ fn Server.perform(edit self, duty: Duty) -> Message? {
 // A new machine only copies the log. Anything else was meant for the old machine, whose promises
 // and votes it doesn't have.
 fn Server.heeded(self, note: Note) -> Note {
-  if @disk.is_new() and note is not :outcome(_, _) { :status } else { note }
+  if @disk.is_copying() and note is not :outcome(_, _) { :status } else { note }
 }
 
 fn Server.hear_desk(edit self, batch: Batch) -> Message {
@@ -366,7 +369,7 @@ fn Server.learn(edit self, slot: Size, decrees: [Decree]) {
 
 // Adds to the log, which opens a new slot.
 fn Server.commit(edit self, decrees: [Decree]) {
-  if @is_let_in_by(decrees) { @disk.joins_from = none }
+  if @is_let_in_by(decrees) { @disk.copying_since = none }
   @disk.log.extend(decrees)
   @disk.promised = 0
   @disk.proposal = none
@@ -375,7 +378,7 @@ fn Server.commit(edit self, decrees: [Decree]) {
 
 // Says whether one of these decrees, which come next in the log, lets a new machine in.
 fn Server.is_let_in_by(self, decrees: [Decree]) -> Bool {
-  first_slot = @disk.joins_from else return false
+  first_slot = @disk.copying_since else return false
   last = decrees.find_last_where(decree => decree.membership.has(@side)) else return false
   @disk.log.size + last >= first_slot
 }

@@ -36,7 +36,7 @@ fn Simulation.progress(self) -> Int {
 // Membership changes don't count, since on a bad enough network they never stop. A new machine's
 // copy does, since it may have a long way to go between two entries.
 fn progress_on(disk: Disk) -> Int {
-  disk.entry_count() + if disk.is_new() { disk.log.size } else { 0 }
+  disk.entry_count() + if disk.is_copying() { disk.log.size } else { 0 }
 }
 
 // Says whether every entry is logged, every order is done or has failed, the members are just the
