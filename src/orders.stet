@@ -81,7 +81,10 @@ fn Order.has_copied(self, cluster: Cluster) -> Bool {
 fn Simulation.advance_orders(edit self) {
   claim if not (old @orders).has_waiting() { identical(self, old self) }
   claim @keeps_crashes_of(old self)
-  claim if old @is_quiet() { @is_quiet() and @keeps_heartbeats_of(old self) }
+  claim if old @has_let_device_sleep() {
+    @has_let_device_sleep() and @keeps_heartbeats_of(old self)
+  }
+
   claim @respects_age_since(old self)
 
   if not @orders.has_waiting() { return }
@@ -145,7 +148,9 @@ spec fn Simulation.could_spare(self, side: Side) -> Bool {
 
 fn Simulation.advance_device_order(edit self) {
   claim @keeps_crashes_of(old self)
-  claim if old @is_quiet() { @is_quiet() and @keeps_heartbeats_of(old self) }
+  claim if old @has_let_device_sleep() {
+    @has_let_device_sleep() and @keeps_heartbeats_of(old self)
+  }
 
   // The order swaps the device just when no member lacks what it voted for. The new one runs.
   claim if old @cluster.has_saved_votes() {

@@ -9,7 +9,7 @@ const idle_delays = 20
 // time suits the present delay, so it starts only when what was sent under a longer one has
 // arrived.
 fn Simulation.settle(edit self) {
-  claim if old @is_calm(old @now) { @is_calm(@now) }
+  claim if old @will_let_device_sleep(old @now) { @will_let_device_sleep(@now) }
   claim @keeps_crashes_of(old self)
 
   slow_until = @network.last_slow_arrival() else @now

@@ -6,7 +6,7 @@ import ./protocol { Message, Machine, Side }
 import ./script { Step }
 import ./server { Disk, Duty }
 
-part orders, settle, proofs/calm
+part orders, settle, proofs/sleeping_device
 
 pub type Simulation {
   pub readonly cluster: Cluster,
@@ -54,7 +54,7 @@ pub fn Simulation.play(seed: u64, steps: [Step]) -> Simulation {
   var simulation = Simulation.new(seed)
   for index, step in steps {
     invariant if every done in steps[..index] { is_harmless(done) } {
-      simulation.is_calm(simulation.now)
+      simulation.will_let_device_sleep(simulation.now)
     }
 
     simulation.apply(step)
@@ -104,7 +104,9 @@ fn Simulation.apply(edit self, step: Step) {
   // The peak covers what the device held after each message, even if the next made it forget that.
   claim every Cluster.deliver(cluster, _) returned _ { @journal.peak.has_room_for(cluster.device) }
 
-  claim if old @is_calm(old @now) and is_harmless(step) { @is_calm(@now) }
+  claim if old @will_let_device_sleep(old @now) and is_harmless(step) {
+    @will_let_device_sleep(@now)
+  }
 
   if step is not (:log(_) | :wait(_) | :settle) { @journal.note(@now, :scripted(step)) }
   match step {
@@ -171,7 +173,7 @@ fn Simulation.can_arrive(self, message: Message) -> Bool {
 }
 
 fn Simulation.tick(edit self) {
-  claim if old @is_calm(old @now) { @is_calm(@now) }
+  claim if old @will_let_device_sleep(old @now) { @will_let_device_sleep(@now) }
   claim @keeps_crashes_of(old self)
 
   @now += 1
@@ -188,7 +190,7 @@ fn Simulation.tick(edit self) {
   @give_turn(:b)
 
   // Each server has sent a new heartbeat, and the older ones are still on the wire.
-  prove if old @is_calm(old @now) {
+  prove if old @will_let_device_sleep(old @now) {
     @has_sent_word(:a, first_id) and @has_sent_word(:b, first_id)
   }
 
@@ -202,7 +204,9 @@ fn Simulation.tick(edit self) {
   @dispatch(first_id)
 
   // The new heartbeats will be in time even for a server that has only just heard one.
-  prove if old @is_calm(old @now) { @will_hear(:a, @now + 19) and @will_hear(:b, @now + 19) }
+  prove if old @will_let_device_sleep(old @now) {
+    @will_hear(:a, @now + 19) and @will_hear(:b, @now + 19)
+  }
 }
 
 fn Simulation.take_arrivals(edit self) {
@@ -212,19 +216,21 @@ fn Simulation.take_arrivals(edit self) {
   }
 
   claim @cluster.sent_count >= old @cluster.sent_count and @cluster.has_machines_of(old @cluster)
-  claim if old @is_calm(old @now - 1) { @is_calm(@now - 1) and @is_ready(:a) and @is_ready(:b) }
+  claim if old @will_let_device_sleep(old @now - 1) {
+    @will_let_device_sleep(@now - 1) and @has_tick_to_spare(:a) and @has_tick_to_spare(:b)
+  }
 
   while @network.next_arrival(@now) is some(arrival) {
-    invariant if old @is_calm(old @now - 1) { @is_calm(@now - 1) }
+    invariant if old @will_let_device_sleep(old @now - 1) { @will_let_device_sleep(@now - 1) }
     invariant @cluster.has_machines_of(old @cluster)
 
     if @can_arrive(@cluster.wire[arrival.id]) { @deliver(arrival.id) }
     if arrival.is_last { @cluster.discard(arrival.id) }
 
     // Taken one at a time, these spare the prover a long search.
-    prove if old @is_calm(old @now - 1) { @is_quiet() }
-    prove if old @is_calm(old @now - 1) { @is_in_touch(:a, @now - 1) }
-    prove if old @is_calm(old @now - 1) { @is_in_touch(:b, @now - 1) }
+    prove if old @will_let_device_sleep(old @now - 1) { @has_let_device_sleep() }
+    prove if old @will_let_device_sleep(old @now - 1) { @is_in_touch(:a, @now - 1) }
+    prove if old @will_let_device_sleep(old @now - 1) { @is_in_touch(:b, @now - 1) }
   }
 }
 
@@ -232,7 +238,7 @@ fn Simulation.give_turn(edit self, side: Side) {
   claim identical(self, Simulation { ..old self, cluster: @cluster })
   claim @cluster.keeps_wire_of(old @cluster)
   claim @cluster.silence(side.other()) == old @cluster.silence(side.other())
-  claim if old @is_ready(side) {
+  claim if old @has_tick_to_spare(side) {
     @cluster.leaves_device_alone()
       and @cluster.silence(side) == old @cluster.silence(side) + 1
       and @has_sent_word(side, old @cluster.sent_count)
@@ -243,7 +249,7 @@ fn Simulation.give_turn(edit self, side: Side) {
   for index, duty in Duty.all {
     invariant @cluster.keeps_wire_of(old @cluster)
     invariant @cluster.silence(side.other()) == old @cluster.silence(side.other())
-    invariant if old @is_ready(side) {
+    invariant if old @has_tick_to_spare(side) {
       @cluster.leaves_device_alone()
         and @cluster.silence(side) == old @cluster.silence(side) + min(index, 1)
         and (index <= Int(Duty.update_peer) or @has_sent_word(side, old @cluster.sent_count))
@@ -273,7 +279,7 @@ fn Simulation.dispatch(edit self, first_id: Size) {
 
 fn Simulation.deliver(edit self, id: Size) {
   claim @cluster.keeps_wire_of(old @cluster)
-  claim if old @is_quiet() { @is_quiet() }
+  claim if old @has_let_device_sleep() { @has_let_device_sleep() }
   claim every side: Side {
     @cluster.silence(side)
       == if (old @cluster).is_word_for(side, id) { 0 } else { old @cluster.silence(side) }

@@ -2,8 +2,8 @@
 // so one is always due at its peer before that peer's patience runs out.
 part of simulation
 
-// Nothing that can keep the servers apart has happened.
-spec fn Simulation.is_fair(self) -> Bool {
+// Nothing is in force that can keep the servers apart. Every harmless step leaves that so.
+spec fn Simulation.is_unharmed(self) -> Bool {
   (every order in @orders.unfinished { order.machine is not :server(_) })
     and @stopped is none
     and not @down.has(:server(:a))
@@ -14,8 +14,9 @@ spec fn Simulation.is_fair(self) -> Bool {
     and @network.max_delay <= 19
 }
 
-spec fn Simulation.is_quiet(self) -> Bool {
-  @is_fair() and @cluster.leaves_device_alone() and @journal.device_messages == 0
+// The run is unharmed, and the device has had no message, nor is one on its way.
+spec fn Simulation.has_let_device_sleep(self) -> Bool {
+  @is_unharmed() and @cluster.leaves_device_alone() and @journal.device_messages == 0
 }
 
 // Neither server has changed, and the same messages are on their way.
@@ -40,15 +41,18 @@ spec fn Simulation.is_in_touch(self, side: Side, tick: Int) -> Bool {
   silence == 0 or @will_hear(side, tick + 20 - silence)
 }
 
-spec fn Simulation.is_calm(self, tick: Int) -> Bool {
-  @is_quiet() and @is_in_touch(:a, tick) and @is_in_touch(:b, tick)
+// The device has slept so far, and each server will hear its peer before it would wake the device.
+// This is what the proof carries from one tick to the next.
+spec fn Simulation.will_let_device_sleep(self, tick: Int) -> Bool {
+  @has_let_device_sleep() and @is_in_touch(:a, tick) and @is_in_touch(:b, tick)
 }
 
-// The server can count one more tick without losing its peer.
-spec fn Simulation.is_ready(self, side: Side) -> Bool {
-  @is_quiet() and @cluster.silence(side) < 19
+// The device has slept so far, and the server can count one more tick without losing its peer.
+spec fn Simulation.has_tick_to_spare(self, side: Side) -> Bool {
+  @has_let_device_sleep() and @cluster.silence(side) < 19
 }
 
+// The server has sent its peer a message with this id or a later one.
 spec fn Simulation.has_sent_word(self, side: Side, first_id: Int) -> Bool {
   any id in first_id..@cluster.sent_count { @cluster.is_word_for(side.other(), id) }
 }
