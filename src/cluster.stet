@@ -3,10 +3,10 @@
 import ./desk { Desk }
 import ./device { Device }
 import ./moves
+import ./proofs/storage_bound
 import ./protocol { Ballot, Decree, Generation, Membership, Message, Note, Side }
 import ./safety { History, World }
 import ./server { Duty, Input, Server }
-import ./proofs/storage_bound
 
 pub type Cluster {
   pub readonly a: Server,

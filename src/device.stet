@@ -1,7 +1,7 @@
 // The auxiliary voter. It never speaks first, has no clock, and saves its state before it answers.
 import ./moves
-import ./protocol { Ballot, Decree, Note }
 import ./proofs/storage_bound
+import ./protocol { Ballot, Decree, Note }
 
 // One slot for the entries that a failure left unfinished, and one for the smaller membership.
 pub const capacity = 2

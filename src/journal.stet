@@ -1,9 +1,9 @@
 // An onlooker's record of a run: what happened when, and how much the device was used.
 import ./cluster { Cluster }
 import ./device { Device }
+import ./proofs/storage_bound
 import ./protocol { Membership, Message, Side }
 import ./script { Step }
-import ./proofs/storage_bound
 
 pub type Event =
   | scripted(Step)  // any step but `log`, `wait` and `settle`

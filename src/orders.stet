@@ -3,10 +3,10 @@
 part of simulation
 
 pub type Stage =
-  | waiting  // for its swap
+  | waiting  // it hasn't had its swap
   | copying  // its new server doesn't yet hold the slot that lets it in
-  | done
-  | failed  // its new server crashed while copying, and another order was taken
+  | done     // its new server got that slot, or its new device is in
+  | failed   // its new server crashed while copying, and another order was taken
 
 // `number` counts the orders that were taken before this one.
 pub data Order { number: Size, machine: Machine, stage: Stage }
@@ -78,6 +78,9 @@ fn Order.has_copied(self, cluster: Cluster) -> Bool {
   @stage is :copying and @machine is :server(side) and not cluster.server(side).disk.is_copying()
 }
 
+// Whose turn it is.
+
+// Gives each waiting order a turn.
 fn Simulation.advance_orders(edit self) {
   claim if not (old @orders).has_waiting() { identical(self, old self) }
   claim @keeps_crashes_of(old self)
@@ -114,11 +117,14 @@ fn Simulation.next_turn(self, first_number: Size) -> Order? {
     order.stage is :waiting and order.number >= first_number
   })
 
-  older = @orders.unfinished.first_where(order => order.number < next.number and @could_stop(order))
-  if older is not none and @could_stop(next) { older } else { next }
+  older = @orders.unfinished.first_where(order => {
+    order.number < next.number and @would_stop_its_server(order)
+  })
+
+  if older is not none and @would_stop_its_server(next) { older } else { next }
 }
 
-fn Simulation.could_stop(self, order: Order) -> Bool {
+fn Simulation.would_stop_its_server(self, order: Order) -> Bool {
   order.stage is :waiting and order.machine is :server(side) and @should_stop(side)
 }
 
@@ -146,28 +152,7 @@ spec fn Simulation.could_spare(self, side: Side) -> Bool {
     and @cluster.server(side.other()).disk.log == @cluster.committed
 }
 
-fn Simulation.advance_device_order(edit self) {
-  claim @keeps_crashes_of(old self)
-  claim if old @has_let_device_sleep() {
-    @has_let_device_sleep() and @keeps_heartbeats_of(old self)
-  }
-
-  // The order swaps the device just when no member lacks what it voted for. The new one runs.
-  claim if old @cluster.has_saved_votes() {
-    @cluster.device_generation == old @cluster.device_generation + 1
-      and @is_up(:device)
-      and not @orders.has(:device, :waiting)
-  } else {
-    identical(self, old self)
-  }
-
-  if not @cluster.can_spare_device() { return }
-
-  @cluster.replace_device()
-  @journal.note_new_device(@now)
-  @power_on(:device)
-  @orders.set_stage(:device, :done)
-}
+// A server's order.
 
 fn Simulation.advance_server_order(edit self, side: Side) {
   claim @keeps_crashes_of(old self)
@@ -205,6 +190,7 @@ fn Simulation.advance_server_order(edit self, side: Side) {
   }
 }
 
+// A running member is stopped once the other server has the whole log and could vote it out.
 fn Simulation.should_stop(self, side: Side) -> Bool {
   @is_running_member(side)
     and @has_quorum_without(side)
@@ -232,6 +218,7 @@ fn Simulation.reaches_device(self, side: Side) -> Bool {
   @is_up(:device) and not @cuts.has((:server(side), :device))
 }
 
+// A disk is destroyed only once the other server is running, and has saved that it's alone.
 fn Simulation.can_swap(self, side: Side) -> Bool {
   @is_up(:server(side.other())) and @cluster.server(side.other()).is_sole_member()
 }
@@ -243,4 +230,29 @@ fn Simulation.swap(edit self, side: Side) {
   @power_on(:server(side))
   @orders.set_stage(:server(side), :copying)
   @journal.note(@now, :replaced(side))
+}
+
+// The device's order.
+
+fn Simulation.advance_device_order(edit self) {
+  claim @keeps_crashes_of(old self)
+  claim if old @has_let_device_sleep() {
+    @has_let_device_sleep() and @keeps_heartbeats_of(old self)
+  }
+
+  // The order swaps the device just when no member lacks what it voted for. The new one runs.
+  claim if old @cluster.has_saved_votes() {
+    @cluster.device_generation == old @cluster.device_generation + 1
+      and @is_up(:device)
+      and not @orders.has(:device, :waiting)
+  } else {
+    identical(self, old self)
+  }
+
+  if not @cluster.can_spare_device() { return }
+
+  @cluster.replace_device()
+  @journal.note_new_device(@now)
+  @power_on(:device)
+  @orders.set_stage(:device, :done)
 }

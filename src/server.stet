@@ -3,8 +3,8 @@
 // A server takes one input at a time, and sends at most one message for it. Its
 // disk is saved before that message leaves.
 import ./moves
-import ./protocol { Ballot, Batch, Decree, Generation, Membership, Message, Note, Proposal, Side }
 import ./proofs/storage_bound
+import ./protocol { Ballot, Batch, Decree, Generation, Membership, Message, Note, Proposal, Side }
 
 // A peer that has been silent for this long is unresponsive.
 pub const patience_ticks = 20

@@ -1,8 +1,9 @@
-// Runs a cluster in ticks, over a network that can fail, with machines that can crash.
+// Runs a cluster in ticks, over a network that can fail, with machines that can crash. Its parts
+// have the rules of orders and of `settle`.
 import ./cluster { Cluster }
 import ./journal { Journal }
 import ./network { Network }
-import ./protocol { Message, Machine, Side }
+import ./protocol { Machine, Message, Side }
 import ./script { Step }
 import ./server { Disk, Duty }
 
