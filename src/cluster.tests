@@ -1,6 +1,7 @@
 // These tests play out particular failures by hand, choosing which messages get through. The last
 // ones leave every choice to an adversary.
 import random
+import ./helpers { entries }
 
 // Ticks the running servers, and delivers whatever passes, along with the replies.
 fn Cluster.run(edit self, ticks: Int, running: [Side], passes: fn(Message) -> Bool) {
@@ -22,8 +23,6 @@ fn Cluster.run(edit self, ticks: Int, running: [Side], passes: fn(Message) -> Bo
 }
 
 fn Cluster.run_both(edit self) { @run(100, Side.all, _ => true) }
-
-fn entries(log: [Decree]) -> List<Text> { log.flat_map(decree => decree.batch.entries) }
 
 fn Cluster.entries_of(self, side: Side) -> List<Text> { entries(@server(side).disk.log) }
 

@@ -1,6 +1,6 @@
 import random
 import ./device { Device }
-import ./helpers { storm_steps }
+import ./helpers { entries, storm_steps }
 import ./journal { Storage }
 import ./network { Delay, Percent }
 import ./protocol { Decree }
@@ -9,9 +9,18 @@ import ./report
 const a: Machine = :server(:a)
 const b: Machine = :server(:b)
 
-fn Simulation.logged(self) -> List<Text> {
-  @cluster.committed.flat_map(decree => decree.batch.entries)
+fn Simulation.apply_all(edit self, steps: [Step]) {
+  for step in steps { @apply(step) }
 }
+
+// Like `play`, but stops at the last step, without settling.
+fn after(seed: u64, steps: [Step]) -> Simulation {
+  var simulation = Simulation.new(seed)
+  simulation.apply_all(steps)
+  simulation
+}
+
+fn Simulation.logged(self) -> List<Text> { entries(@cluster.committed) }
 
 test "the log keeps going whichever machine crashes, and whenever" (seed: u64) {
   (machine, ticks) = (each(a, b, Machine.device), each(0..12))
@@ -70,7 +79,7 @@ test "a lone server that restarts doesn't let a dead peer back in" {
   expect simulation.cluster.membership() == :alone(:a)
   expect simulation.cluster.a.disk.peer_saved == simulation.cluster.committed.size
 
-  for step in [Step.crash(:device), :restart(a), :log("pump"), :settle] { simulation.apply(step) }
+  simulation.apply_all([:crash(:device), :restart(a), :log("pump"), :settle])
   expect simulation.logged() == ["pump"] and simulation.cluster.membership() == :alone(:a)
 }
 
@@ -163,7 +172,7 @@ test "settling allows its usual time after the last message sent under a longer 
 
   // With both servers down, nothing more is logged, and the cluster is never at rest.
   last_delay = delays[rng.below(delays.size - 1)]
-  for step in [Step.delay(last_delay), :crash(a), :crash(b)] { simulation.apply(step) }
+  simulation.apply_all([:delay(last_delay), :crash(a), :crash(b)])
   var twin = copy simulation
   for id, delay in sent_under {
     while delay > last_delay and twin.cluster.wire.has(id) { twin.tick() }
@@ -351,13 +360,6 @@ test "the log moves just when a quorum can talk, whichever machines and links ha
   expect (simulation.journal.device_messages > 0) == (device_is_reached and not servers_talk)
 }
 
-// Like `play`, but stops at the last step, without settling.
-fn after(seed: u64, steps: [Step]) -> Simulation {
-  var simulation = Simulation.new(seed)
-  for step in steps { simulation.apply(step) }
-  simulation
-}
-
 test "a link is cut in both directions, and drops what was on its way" (seed: u64) {
   cut: Step = each(Step.cut(a, b), :cut(b, a))
   simulation = after(seed, [:wait(10), cut, :wait(19)])
@@ -383,7 +385,7 @@ test "a stopped machine hears nothing and does nothing" (seed: u64) {
   machine = each(a, b, Machine.device)
   var simulation = after(seed, [:cut(a, b), :log("pump"), :wait(22), :heal(a, b), :crash(machine)])
   before = copy simulation.cluster
-  for step in [Step.log("valve"), :wait(5), :cut(a, b), :wait(100)] { simulation.apply(step) }
+  simulation.apply_all([:log("valve"), :wait(5), :cut(a, b), :wait(100)])
   match machine {
     :server(side) => expect simulation.cluster.server(side) == before.server(side)
     :device => expect simulation.cluster.device == before.device
@@ -475,10 +477,10 @@ test "a follower can take over from a dead leader, and a joining server can't" (
     if simulation.cluster.membership() != :both(side.other()) { continue }
 
     var bereft = copy simulation
-    for step in [Step.cut(a, b), :crash(other), :crash(own)] { bereft.apply(step) }
+    bereft.apply_all([:cut(a, b), :crash(other), :crash(own)])
     expect bereft.role(side) == simulation.role(side)
 
-    for step in [Step.restart(own), :log("crane"), :wait(100)] { bereft.apply(step) }
+    bereft.apply_all([:restart(own), :log("crane"), :wait(100)])
     expect simulation.role(side)
       == if bereft.logged().has("crane") { "follower" } else { "joining" }
   }
@@ -508,7 +510,7 @@ test "an order goes ahead only as time passes, and takes no slot" {
 
 test "another order for a server is ignored until its first is done" {
   var simulation = after(1, [:crash(b), :settle, :cut(a, b), :replace(b), :replace(b), :wait(1)])
-  for step in [Step.replace(b), :heal(a, b), :settle] { simulation.apply(step) }
+  simulation.apply_all([:replace(b), :heal(a, b), :settle])
   expect simulation.stages() == [(b, :done)] and simulation.cluster.b.disk.generation == 1
 
   simulation.apply(:replace(b))
@@ -520,7 +522,7 @@ test "after the swap, crash and restart act on the new machine, and cancel nothi
   var simulation = Simulation.play(seed, swapped + [:crash(b)])
   expect simulation.stages() == [(b, :copying)] and not simulation.is_up(b)
 
-  for step in [Step.restart(b), :settle] { simulation.apply(step) }
+  simulation.apply_all([:restart(b), :settle])
   expect simulation.stages() == [(b, :done)] and simulation.cluster.b.disk.generation == 1
 }
 
@@ -529,7 +531,7 @@ test "an order is done when the new machine holds its slot, even if it's out aga
   while simulation.cluster.membership() is :alone(_) { simulation.tick() }
   expect simulation.stages() == [(b, :copying)]
 
-  for step in [Step.crash(b), :wait(100), :restart(b)] { simulation.apply(step) }
+  simulation.apply_all([:crash(b), :wait(100), :restart(b)])
   while simulation.cluster.b.disk.log.size < 2 { simulation.tick() }
   expect simulation.stages() == [(b, :done)] and simulation.cluster.membership() == :alone(:a)
 }
@@ -540,7 +542,7 @@ test "a half-copied log that says its server is alone doesn't get the other's di
   while simulation.cluster.b.disk.log.size != 64 { simulation.tick() }
   expect simulation.cluster.b.disk.membership() == :alone(:b)
 
-  for step in [Step.crash(a), :replace(a), :settle] { simulation.apply(step) }
+  simulation.apply_all([:crash(a), :replace(a), :settle])
   expect simulation.stages() == [(b, :copying), (a, :waiting)]
   expect simulation.cluster.a.disk.entry_count() == 300
 }
@@ -573,7 +575,7 @@ test "a member isn't stopped while the other lacks a committed slot" {
   var simulation = after(1, [:delay(1), :log("pump"), :wait(3), :cut(a, b), :replace(b), :wait(10)])
   expect simulation.logged() == ["pump"] and simulation.order_events().is_empty()
 
-  for step in [Step.heal(a, b), :wait(5)] { simulation.apply(step) }
+  simulation.apply_all([:heal(a, b), :wait(5)])
   expect simulation.order_events() == [:stopped(:b)]
 }
 
@@ -587,19 +589,19 @@ test "an order starts its server again when the quorum is lost, unless the scrip
   is_crashed = each(false, true)
   var simulation = after(1, [:replace(b), :wait(5)])
   if is_crashed { simulation.apply(:crash(b)) }
-  for step in [failure, :log("pump"), :settle] { simulation.apply(step) }
+  simulation.apply_all([failure, :log("pump"), :settle])
   expect simulation.order_events().has(:started_again(:b)) == not is_crashed
   expect simulation.is_up(b) == not is_crashed
   expect simulation.logged().is_empty() == is_crashed
 
-  for step in [repair, :settle] { simulation.apply(step) }
+  simulation.apply_all([repair, :settle])
   expect simulation.stages() == [(b, :done)] and simulation.logged() == ["pump"]
 }
 
 test "a server that's started again remembers only its disk" {
   var simulation = after(1, [:crash(:device), :cut(a, b), :wait(30), :restart(:device)])
   expect not simulation.cluster.b.hears_peer()
-  for step in [Step.replace(b), :wait(1), :crash(:device), :wait(1)] { simulation.apply(step) }
+  simulation.apply_all([:replace(b), :wait(1), :crash(:device), :wait(1)])
   expect simulation.order_events() == [:stopped(:b), :started_again(:b)]
   expect simulation.cluster.b.hears_peer()
 }
@@ -611,7 +613,7 @@ test "an order starts its server again if that server's last request votes the o
   expect simulation.order_events() == [:stopped(:b), :started_again(:b)]
   expect simulation.cluster.membership() == :alone(:b) and simulation.logged() == ["pump"]
 
-  for step in [Step.heal(a, b), :settle] { simulation.apply(step) }
+  simulation.apply_all([:heal(a, b), :settle])
   expect simulation.stages() == [(b, :done)]
 }
 
@@ -620,7 +622,7 @@ test "the other's crash starts a server again up to the tick that votes it out, 
   var simulation = after(1, [:delay(1), :replace(b), :wait(ticks)])
   is_member = simulation.cluster.membership().has(:b)
   expect is_member == (ticks < 23)
-  for step in [Step.crash(a), :wait(100)] { simulation.apply(step) }
+  simulation.apply_all([:crash(a), :wait(100)])
   expect simulation.is_up(b) == is_member and simulation.stages() == [(b, :waiting)]
 }
 
@@ -656,11 +658,11 @@ test "either server is replaced while entries keep being committed" (seed: u64) 
 test "settling doesn't give up on a copy that's getting further, though it has no entries" {
   var simulation = after(1, [:delay(1)])
   for _ in 0..6000 {
-    for step in [Step.crash(b), :settle, :restart(b), :settle] { simulation.apply(step) }
+    simulation.apply_all([:crash(b), :settle, :restart(b), :settle])
   }
 
   start = simulation.now
-  for step in [Step.delay(15), :replace(b), :settle] { simulation.apply(step) }
+  simulation.apply_all([:delay(15), :replace(b), :settle])
   expect simulation.stages() == [(b, :done)] and simulation.now > start + 1300
 }
 
@@ -706,7 +708,7 @@ test "a server that's voted out isn't started again if the script has crashed it
   var simulation = Simulation.play(1, voted_out + [:crash(b), :cut(a, :device), :log("pump")])
   expect simulation.logged().is_empty() and not simulation.is_up(b)
 
-  for step in [Step.heal(a, :device), :settle] { simulation.apply(step) }
+  simulation.apply_all([:heal(a, :device), :settle])
   expect simulation.logged() == ["pump"] and simulation.stages() == [(b, :done)]
 }
 
@@ -714,7 +716,7 @@ test "a server that's voted out is started again only once the other is running"
   var simulation = Simulation.play(1, voted_out + [:crash(a), :crash(:device), :log("pump")])
   expect simulation.order_events() == [:stopped(:b)]
 
-  for step in [Step.restart(a), :settle] { simulation.apply(step) }
+  simulation.apply_all([:restart(a), :settle])
   expect simulation.order_events() == [:stopped(:b), :started_again(:b), :replaced(:b)]
   expect simulation.logged() == ["pump"]
 }
@@ -724,7 +726,7 @@ test "a vote that only the old machine had to clear is cleared all the same" {
   var simulation = Simulation.play(1, stranded)
   expect simulation.journal.storage.entries == 1
 
-  for step in [Step.replace(a), :settle] { simulation.apply(step) }
+  simulation.apply_all([:replace(a), :settle])
   expect simulation.stages() == [(a, :done)] and simulation.journal.storage == Storage {}
 }
 
@@ -772,14 +774,19 @@ test "the order after a failed one takes its place by age" {
 test "an order stays failed though its machine gets in, and the next one stops that machine" {
   var simulation = after(1, [:delay(1), :crash(b), :settle, :replace(b)])
   while simulation.cluster.membership() is :alone(_) { simulation.tick() }
-  for step in [Step.crash(:device), :crash(b), :replace(b), :restart(b), :log("pump"), :settle] {
-    simulation.apply(step)
-  }
+  simulation.apply_all([
+    :crash(:device),
+    :crash(b),
+    :replace(b),
+    :restart(b),
+    :log("pump"),
+    :settle,
+  ])
 
   expect simulation.logged() == ["pump"] and simulation.cluster.b.disk.entry_count() == 1
   expect simulation.stages() == [(b, :failed), (b, :waiting)]
 
-  for step in [Step.restart(:device), :settle] { simulation.apply(step) }
+  simulation.apply_all([:restart(:device), :settle])
   expect simulation.order_events() == [:replaced(:b), :stopped(:b), :replaced(:b)]
   expect simulation.stages() == [(b, :failed), (b, :done)] and simulation.is_at_rest()
 }
@@ -791,9 +798,7 @@ test "a crashed server can be replaced at any moment, however many spares fail" 
     for _ in 0..rng.between(1, 6) {
       for _ in 0..rng.below(100) { simulation.apply(:log("pump {round}")) }
       simulation.apply(:wait(u32(rng.below(50))))
-      for step in [Step.crash(machine), :wait(u32(rng.below(30))), :replace(machine)] {
-        simulation.apply(step)
-      }
+      simulation.apply_all([:crash(machine), :wait(u32(rng.below(30))), :replace(machine)])
 
       if rng.below(4) == 0 { simulation.apply(:restart(machine)) }
     }
@@ -801,8 +806,7 @@ test "a crashed server can be replaced at any moment, however many spares fail" 
     simulation.apply(:settle)
     expect simulation.cluster.membership() is :both(_) and simulation.is_at_rest()
     for server in [simulation.cluster.a, simulation.cluster.b] {
-      held: List<Text> = server.disk.log.flat_map(decree => decree.batch.entries)
-      expect held == simulation.cluster.desk.entries
+      expect entries(server.disk.log) == simulation.cluster.desk.entries
     }
   }
 }
@@ -850,9 +854,7 @@ test "a stopped device isn't destroyed with a vote that a member lacks" {
   expect simulation.stages() == [(:device, :waiting)] and not simulation.is_up(:device)
   expect simulation.journal.storage.entries == 1
 
-  for step in [Step.restart(each(b, Machine.device)), :log("valve"), :settle] {
-    simulation.apply(step)
-  }
+  simulation.apply_all([:restart(each(b, Machine.device)), :log("valve"), :settle])
 
   expect simulation.stages() == [(:device, :done)] and simulation.logged() == ["pump", "valve"]
   expect simulation.journal.storage == Storage {}
@@ -869,10 +871,10 @@ test "a vote that can't be cleared goes with the device, and is never said to be
   var simulation = Simulation.play(1, voted_for_entry + [:cut(a, :device), :restart(b)])
   expect simulation.journal.storage.entries == 1
 
-  for step in [Step.replace(:device), :settle] { simulation.apply(step) }
+  simulation.apply_all([:replace(:device), :settle])
   expect simulation.journal.storage == Storage {} and simulation.is_at_rest()
 
-  for step in [Step.crash(a), :settle] { simulation.apply(step) }
+  simulation.apply_all([:crash(a), :settle])
   expect simulation.cluster.membership() == :alone(:b)
   expect not simulation.journal.events.any(((_, event)) => event == :device_forgot(0))
 }
@@ -889,7 +891,7 @@ test "after the swap, crash and restart act on the new device" {
   var simulation = Simulation.play(1, [:replace(:device), :wait(1), :crash(:device), :crash(b)])
   expect simulation.cluster.committed.is_empty() and not simulation.is_up(:device)
 
-  for step in [Step.restart(:device), :settle] { simulation.apply(step) }
+  simulation.apply_all([:restart(:device), :settle])
   expect simulation.cluster.membership() == :alone(:a) and simulation.cluster.device_generation == 1
 }
 

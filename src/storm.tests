@@ -1,4 +1,4 @@
-import ./helpers { storm_steps }
+import ./helpers { entries, storm_steps }
 import ./journal { Storage }
 import ./simulation { Simulation }
 
@@ -11,7 +11,7 @@ test "after any storm, both servers hold every entry, and the device holds none"
   written: List<Text> = steps.filter_map(step => if step is :log(entry) { entry } else { none })
   run = Simulation.play(seed, steps)
   for server in [run.cluster.a, run.cluster.b] {
-    expect server.disk.log.flat_map(decree => decree.batch.entries) == written
+    expect entries(server.disk.log) == written
     expect server.disk.membership() is :both(_)
   }
 
@@ -30,7 +30,7 @@ test "any storm ends well, though the device is ordered replaced after each wait
   written: List<Text> = steps.filter_map(step => if step is :log(entry) { entry } else { none })
   run = Simulation.play(seed, steps)
   for server in [run.cluster.a, run.cluster.b] {
-    expect server.disk.log.flat_map(decree => decree.batch.entries) == written
+    expect entries(server.disk.log) == written
     expect server.disk.membership() is :both(_)
   }
 
