@@ -2,12 +2,8 @@ import ./helpers { entries, storm_steps }
 import ./journal { Storage }
 import ./simulation { Simulation }
 
-test "a made-up script reads back as it was written" (seed: u64) {
-  for step in storm_steps(seed, 20, 5) { expect script.parse_line(script.line_of(step)) == step }
-}
-
-test "after any storm, both servers hold every entry, and the device holds none" (seed: u64) {
-  steps = storm_steps(seed, 25, replacements: each(0, 5, 50))
+// Plays a script that ends with every failure mended, and expects that nothing is left undone.
+fn expect_recovery(seed: u64, steps: [Step]) {
   written: List<Text> = steps.filter_map(step => if step is :log(entry) { entry } else { none })
   run = Simulation.play(seed, steps)
   for server in [run.cluster.a, run.cluster.b] {
@@ -17,7 +13,20 @@ test "after any storm, both servers hold every entry, and the device holds none"
 
   expect run.journal.storage == Storage {} and run.journal.peak.entries <= 4
   expect run.orders.are_finished()
-  expect run.cluster.a.disk.generation + run.cluster.b.disk.generation == run.orders.all().size
+
+  // Each order that was taken has made one swap.
+  orders = run.orders.all()
+  expect run.cluster.a.disk.generation + run.cluster.b.disk.generation
+    == orders.count(order => order.machine is :server(_))
+  expect run.cluster.device_generation == orders.count(order => order.machine is :device)
+}
+
+test "a made-up script reads back as it was written" (seed: u64) {
+  for step in storm_steps(seed, 20, 5) { expect script.parse_line(script.line_of(step)) == step }
+}
+
+test "after any storm, both servers hold every entry, and the device holds none" (seed: u64) {
+  expect_recovery(seed, storm_steps(seed, 25, replacements: each(0, 5, 50)))
 }
 
 test "any storm ends well, though the device is ordered replaced after each wait" (seed: u64) {
@@ -27,15 +36,7 @@ test "any storm ends well, though the device is ordered replaced after each wait
     if step is :wait(_) { steps.push(:replace(:device)) }
   }
 
-  written: List<Text> = steps.filter_map(step => if step is :log(entry) { entry } else { none })
-  run = Simulation.play(seed, steps)
-  for server in [run.cluster.a, run.cluster.b] {
-    expect entries(server.disk.log) == written
-    expect server.disk.membership() is :both(_)
-  }
-
-  expect run.journal.storage == Storage {} and run.orders.are_finished()
-  expect run.cluster.device_generation == run.orders.all().count(order => order.machine is :device)
+  expect_recovery(seed, steps)
 }
 
 test "a made-up script has as many failures as were asked for" (seed: u64, failures: u8) {

@@ -6,6 +6,16 @@ expect_line() {
   grep -qxF -- "$1" report || { echo "expected the line '$1' in:"; tail -20 report; exit 1; }
 }
 
+# Plays a script that ends with every failure mended. Nothing may be left undone, and a second run
+# has to give the same report.
+expect_recovery() {
+  "$PROGRAM" run "$1" > report
+  expect_line "Log: $(grep -c '^log ' "$1") committed, 0 waiting"
+  expect_line '  storage now: 0 votes, 0 entries, 0 bytes of text'
+  if grep -E ': (waiting|copying)$' report; then echo "an order in $1 didn't finish"; exit 1; fi
+  "$PROGRAM" run "$1" | cmp - report
+}
+
 entries() { seq "$1" | sed 's/^/log Valve /'; }
 
 entries 100000 | "$PROGRAM" run > report
@@ -27,25 +37,16 @@ expect_line '  B: up, leader, holds 25,006 of 25,006 slots'
 expect_line '  A: done'
 expect_line '  B: done'
 
-"$PROGRAM" random --seed 7 --failures 5000 --replacements 1000 > script
-"$PROGRAM" run script > report
-expect_line "Log: $(grep -c '^log ' script) committed, 0 waiting"
-expect_line '  storage now: 0 votes, 0 entries, 0 bytes of text'
-if grep -E '^  [AB]: (waiting|copying)$' report; then echo "an order didn't finish"; exit 1; fi
+"$PROGRAM" random --seed 7 --failures 5000 > storm
+expect_recovery storm
+
+"$PROGRAM" random --seed 7 --failures 5000 --replacements 1000 > server_orders
+expect_recovery server_orders
 
 # The same storm, with an order for the device after every wait.
-awk '{ print } /^wait / { print "replace device" }' script > swaps
-"$PROGRAM" run swaps > report
-expect_line "Log: $(grep -c '^log ' swaps) committed, 0 waiting"
-expect_line '  storage now: 0 votes, 0 entries, 0 bytes of text'
+awk '{ print } /^wait / { print "replace device" }' server_orders > all_orders
+expect_recovery all_orders
 expect_line '  device: done'
-if grep -E ': (waiting|copying)$' report; then echo "an order didn't finish"; exit 1; fi
-
-"$PROGRAM" random --seed 7 --failures 5000 > script
-"$PROGRAM" run script > report
-expect_line "Log: $(grep -c '^log ' script) committed, 0 waiting"
-expect_line '  storage now: 0 votes, 0 entries, 0 bytes of text'
-"$PROGRAM" run script | cmp - report
 
 # A delay that would take hours to simulate is a mistake in the script.
 status=0
