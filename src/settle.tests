@@ -1,6 +1,8 @@
-// When `settle` stops. The helpers are in simulation.tests.
+// When `settle` stops. The helpers are in simulation.tests and main.tests.
 import random
+import server/scenarios
 import ./journal { Storage }
+import ./main { expect_report }
 import ./network { Delay, Percent }
 
 // It waits until nothing is left to do.
@@ -94,6 +96,40 @@ test "a swap doesn't put off giving up" {
   expect simulation.journal.events.last() == (start + 1060, :stalled)
 }
 
+test "settling waits for an order, and gives up as usual" with scenarios {
+  input = """
+    crash A
+    crash B
+    replace b
+    """
+
+  expect_report("run", input, """
+    Timeline: 1,060 ticks
+         0  > crash A
+         0  > crash B
+         0  > replace B
+      1060  gave up waiting for the cluster to settle
+
+    Log: 0 committed, 0 waiting
+
+    Memberships
+      from slot 0: A and B, led by A
+
+    Servers
+      A: down, leader, holds 0 of 0 slots
+      B: down, follower, holds 0 of 0 slots
+
+    Replacements
+      B: waiting
+
+    Device: up
+      received: 0 messages, carrying 0 entries
+      peak storage: 0 votes, 0 entries, 0 bytes of text
+      storage now: 0 votes, 0 entries, 0 bytes of text
+
+    """)
+}
+
 // It allows for messages that were sent under a longer delay.
 
 test "settling allows its usual time after the last message sent under a longer delay" (seed: u64) {
@@ -126,4 +162,56 @@ test "everything finishes once the delay is lowered, however long it was" (seed:
   slow: List<Step> = [:delay(Delay(rng.between(4, 3000))), :wait(u32(rng.below(1000))), :delay(3)]
   simulation = Simulation.play(seed, slow + [:replace(each(a, b)), :log("pump")])
   expect simulation.logged() == ["pump"] and simulation.is_at_rest()
+}
+
+test "an order and an entry finish after a long delay is lowered" with scenarios {
+  input = """
+    delay 2000
+    wait 2000
+    delay 3
+    replace B
+    log Pump 2: seal replaced
+    """
+
+  expect_report("run --brief", input, """
+    Log: 1 committed, 0 waiting
+      1. [slot 0] Pump 2: seal replaced
+
+    Memberships
+      from slot 0: A and B, led by A
+      from slot 2: A alone
+      from slot 3: A and B, led by A
+
+    Servers
+      A: up, leader, holds 3 of 3 slots
+      B: up, follower, holds 3 of 3 slots
+
+    Replacements
+      B: done
+
+    """)
+}
+
+test "a crashed server is voted out after a long delay is lowered" with scenarios {
+  input = """
+    delay 2000
+    wait 2000
+    delay 3
+    crash B
+    log Pump 2: seal replaced
+    """
+
+  expect_report("run --brief", input, """
+    Log: 1 committed, 0 waiting
+      1. [slot 0] Pump 2: seal replaced
+
+    Memberships
+      from slot 0: A and B, led by A
+      from slot 2: A alone
+
+    Servers
+      A: up, leader, holds 2 of 2 slots
+      B: down, removed, holds 0 of 2 slots
+
+    """)
 }

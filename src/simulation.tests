@@ -1,9 +1,11 @@
 // Failures, and what the cluster does about them. settle.tests and orders.tests use these helpers
 // too.
 import random
+import server/scenarios
 import ./device { Device }
 import ./helpers { entries, storm_steps }
 import ./journal { Storage }
+import ./main { expect_report }
 import ./network { Delay, Percent }
 import ./protocol { Decree }
 import ./report
@@ -402,4 +404,31 @@ test "a follower that lacks only a later slot is still a follower" {
   var simulation = after(1, [:crash(b), :settle, comeback, :settle, :crash(b), :log("pump")])
   while simulation.logged().is_empty() { simulation.tick() }
   expect report.brief(simulation).contains("  B: down, follower, holds 2 of 3 slots\n")
+}
+
+test "a member that never got the slot that let it in is joining" with scenarios {
+  input = """
+    crash B
+    settle
+    restart B
+    wait 8
+    cut A B
+    crash A
+    log Pump 2: seal replaced
+    """
+
+  expect_report("run --brief", input, """
+    Log: 0 committed, 1 waiting
+      waiting: Pump 2: seal replaced
+
+    Memberships
+      from slot 0: A and B, led by A
+      from slot 1: A alone
+      from slot 2: A and B, led by A
+
+    Servers
+      A: down, leader, holds 2 of 2 slots
+      B: up, joining, holds 1 of 2 slots
+
+    """)
 }
