@@ -4,6 +4,8 @@ import server/scenarios { CommandResult, run_command, start_command }
 const night_drill = "# Night shift\r\n\r\n  log   Pump #2: seal replaced  \r\n"
   + "settle\r\ncrash a\r\nsettle\r\nlog crash B"
 
+const readme: [u8] = embed "../README.md"
+const dead_server: [u8] = embed "../examples/dead_server.txt"
 const outage: [u8] = embed "../examples/outage.txt"
 const outage_report: [u8] = embed "../examples/outage.out"
 
@@ -55,7 +57,16 @@ test "a script in a folder can have comments, CR LF, spare spaces and no last ne
   )
 }
 
-test "the README's example prints its report" with scenarios {
+test "the README shows its first script, and the whole report" with scenarios {
+  with_tool(() => {
+    input = dead_server.utf8_lossy()
+    for shown in [input, run_command("run", input: input).stdout] {
+      expect readme.contains("```text\n{shown}```\n")
+    }
+  })
+}
+
+test "the README's longer example prints its report" with scenarios {
   expect_report("run", outage.utf8_lossy(), outage_report.utf8_lossy())
 }
 
