@@ -279,6 +279,7 @@ fn Simulation.dispatch(edit self, first_id: Size) {
 }
 
 fn Simulation.deliver(edit self, id: Size) {
+  claim every Cluster.deliver(cluster, _) returned _ { @journal.peak.has_room_for(cluster.device) }
   claim @cluster.keeps_wire_of(old @cluster)
   claim if old @has_let_device_sleep() { @has_let_device_sleep() }
   claim every side: Side {
