@@ -8,7 +8,7 @@ fn expect_recovery(seed: u64, steps: [Step]) {
   run = Simulation.play(seed, steps)
   for server in [run.cluster.a, run.cluster.b] {
     expect entries(server.disk.log) == written
-    expect server.disk.membership() is :both(_)
+    expect server.disk.membership() is :both(_) and not server.disk.is_copying()
   }
 
   expect run.journal.storage == Storage {} and run.journal.peak.entries <= 4
